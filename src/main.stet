@@ -1,0 +1,39 @@
+// Balances a camp's water. NOTES.md lists what must always hold, and README.md what checks it.
+import cores
+import settings
+import system
+import server/config
+import server/http
+import server/saved_state
+import ./access
+import ./routes/networks
+import ./state { database }
+
+fn add_routes(edit router: http.Router<Text>) {
+  networks.add_routes(edit router)
+  router.health("/healthz", () => true)
+}
+
+fn main() {
+  system.private_file_modes()  // so that this machine's other users can't read what it saves
+  host = settings.host("HOST") else "127.0.0.1"
+  port = settings.port("PORT") else 8080
+  engineers = config.tokens_from_env("ENGINEER_TOKENS")
+  http_config = http.Config { max_body: 65_536, staff_role: access.engineer_rank }
+
+  // Check the settings first, since opening the data may upgrade it, and that can't be undone.
+  http_config.validate(host)
+  with saved_state.Store = database.open() {
+    cores.each(config.core_count(port), _ => {
+      http.serve(
+        host,
+        port,
+        http_config,
+        request => access.sign_in(engineers, request),
+        http.coded_errors,
+        add_routes,
+        store: database.upkeep(),
+      )
+    })
+  }
+}
