@@ -7,10 +7,12 @@ import server/http
 import server/saved_state
 import ./access
 import ./routes/networks
+import ./routes/keys
 import ./state { database }
 
 fn add_routes(edit router: http.Router<Text>) {
   networks.add_routes(edit router)
+  keys.add_routes(edit router)
   router.health("/healthz", () => true)
 }
 

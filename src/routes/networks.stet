@@ -4,7 +4,7 @@ import json { Json }
 import time
 import server/http { Request, Response }
 import server/verbs { Verbs }
-import /src/access { Engineer }
+import /src/access { Engineer, Reader }
 import /src/calendar { Day }
 import /src/network { Flaw, Network }
 import /src/state { database }
@@ -19,11 +19,11 @@ pub fn add_routes(edit router: http.Router<Text>) {
 
 data Versions is Json { effective_from: List<time.Date> }
 
-fn list(_: Engineer, request: Request) -> Versions {
+fn list(_: Reader, request: Request) -> Versions {
   Versions { effective_from: database.read(request, state => state.networks.all().keys()) }
 }
 
-fn show(_: Engineer, request: Request, day: Day) -> Network {
+fn show(_: Reader, request: Request, day: Day) -> Network {
   error.found(database.read(request, state => state.network_on(day)))
 }
 
