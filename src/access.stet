@@ -1,14 +1,15 @@
 // Who is calling, and what they may do. Engineers' tokens come from a setting, and everyone else
 // has a key that an engineer issued.
 import codec
+import error
 import server/auth
 import server/config
 import server/http
 import server/verbs
+import ./network { Id }
 import ./state { Role, database }
 
-// A rank that may read may do more than one that only posts. Among those that post, it says
-// nothing.
+// A higher rank reads all that a lower one does, but only an engineer posts in another's place.
 const sensor_rank = 0
 const driver_rank = 1
 const coordinator_rank = 2
@@ -24,6 +25,26 @@ pub type Engineer = http.Staff<Text>
 
 // A coordinator or an engineer.
 pub type Reader = verbs.HasRole<Text, coordinator_rank>
+
+// Someone who may post the readings of the meter or tank in the path.
+pub check Sensor { pub caller: http.SignedIn<Text>, pub id: Id }
+
+pub data SensorPath { id: Id }
+
+pub Sensor is verbs.Caller<Text> {
+  checks = ["engineer-or-this-sensor"]
+
+  fn admit(take by: http.SignedIn<Text>, given: SensorPath, edit _tx: verbs.NoDatabase) -> Sensor {
+    if by.role != engineer_rank and not key_names(by, given.id) { fail error.forbidden() }
+
+    Sensor { caller: by, id: given.id }
+  }
+}
+
+fn key_names(caller: http.SignedIn<Text>, sensor: Id) -> Bool {
+  name = caller.id.strip_prefix("{Role.sensor.name}:") else return false
+  database.state().keys.get(name) is some(key) and key.sensors.has(sensor)
+}
 
 pub fn sign_in(engineers: config.Tokens, request: http.SignInRequest) -> auth.SignIn<Text> {
   if auth.verify_token(request.bearer(), engineers) is some(engineer) {

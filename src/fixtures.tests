@@ -5,6 +5,9 @@ import ./network { Network }
 
 pub fn date(text: Str) -> time.Date { time.Date.parse(text) else panic("not a date") }
 
+// Reads a camp time, such as "2027-02-10T06:30".
+pub fn moment(text: Str) -> Moment { time.parse("{text}:00+03:00") else panic("not a time") }
+
 //   well --bore--> station --trunk--> east --taps-2--> district-2
 //                     '--taps-1--> district-1
 pub const small_camp_json = `

@@ -26,6 +26,8 @@ pub fn Place.can_receive(self) -> Bool { self is not :source(_) }
 
 pub data District { id: Id, population: Population, target_liters_per_person: Target = 35 }
 
+pub type SensorKind = meter | tank
+
 pub data Meter {
   id: Id,
   from: Id,

@@ -3,7 +3,9 @@ import error
 import time
 import server/saved_state { Tx }
 import server/store
-import ./network { Id, Network }
+import ./calendar
+import ./network { Id, Network, SensorKind }
+import ./series { Series }
 
 pub type Role = coordinator | driver | sensor
 
@@ -15,9 +17,21 @@ KeyIndexes is store.Indexes<Id, AccessKey> {
   fn add_keys(edit self, _name: Id, key: AccessKey) { @hash.add_unique(key.hash) }
 }
 
+pub data NetworkIndexes { sensor: store.Index<(Text, Id)> }
+
+NetworkIndexes is store.Indexes<time.Date, Network> {
+  fn add_keys(edit self, _day: time.Date, network: Network) {
+    for meter in network.meters { @sensor.add((SensorKind.meter.name, meter.id)) }
+    for tank in network.tanks { @sensor.add((SensorKind.tank.name, tank.id)) }
+  }
+}
+
 pub type State {
   // Each is in effect from its day until the next one's.
-  pub networks: store.Table<time.Date, Network> = store.Table(),
+  pub networks: store.Table<time.Date, Network, store.InMemory, NetworkIndexes> = store.Table(),
+
+  // By the sensor's kind, its id and the day, so that a report reads few rows.
+  readings: store.Table<(Text, Id, time.Date), Series, store.OnDisk> = store.Table(),
 
   // By the holder's name.
   pub keys: store.Table<Id, AccessKey, store.InMemory, KeyIndexes> = store.Table(),
@@ -31,6 +45,19 @@ pub fn State.network_on(self, day: time.Date) -> Network? {
   @networks.all().through(day).reversed().limit(1).values().pop()
 }
 
+// A sensor of any network counts, since a day's balance needs readings from the days around it.
+pub fn State.has_sensor(self, kind: SensorKind, id: Id) -> Bool {
+  @networks.count_by(it => it.sensor, (kind.name, id)) > 0
+}
+
+pub fn State.series(self, kind: SensorKind, id: Id, day: time.Date) -> Series {
+  @readings.get((kind.name, id, day)) else Series()
+}
+
+pub fn State.put_series(edit self, kind: SensorKind, id: Id, day: time.Date, take series: Series) {
+  @readings.put((kind.name, id, day), series)
+}
+
 pub State is saved_state.Stored {
   fn check_caller(self, user: saved_state.AppUser, _now: Moment) {
     hash = user.key_hash else return
@@ -38,9 +65,16 @@ pub State is saved_state.Stored {
   }
 
   fn rules(before: State, after: State, edit tx: Tx) {
-    State { networks, keys: _ } = after
+    State { networks, readings, keys: _ } = after
 
     are_sound = networks.all_changes(before.networks, (_, _, saved) => saved?.flaw() is none)
     tx.guard_rule("a saved network has no flaw", are_sound)
+
+    are_filed_by_day = readings.all_changes(before.readings, ((_, _, day), _, saved) => {
+      series = saved else return true
+      series.readings.all(reading => calendar.day_of(reading.at) == day)
+    })
+
+    tx.guard_rule("a reading is filed under its own day", are_filed_by_day)
   }
 }

@@ -1,5 +1,6 @@
 // Each test breaks a rule on purpose, so that it's noticed if the rule is weakened.
-import ./fixtures { date, small_camp }
+import ./fixtures { date, moment, small_camp }
+import ./series { Reading }
 
 fn allows(before: State, change: fn(edit State)) -> Bool {
   var after = copy before, tx = saved_state.fake_tx("", Moment.epoch())
@@ -12,4 +13,11 @@ test "a saved network has no flaw" {
   flawed = Network { ..small_camp(), zones: [] }
   expect allows(State {}, state => state.networks.put(date("2027-02-01"), small_camp()))
   expect not allows(State {}, state => state.networks.put(date("2027-02-01"), flawed))
+}
+
+test "a reading is filed under its own day" {
+  var series = Series()
+  _ = series.add(Reading { at: moment("2027-02-10T00:00"), value: 1 })
+  expect allows(State {}, state => state.put_series(:meter, "bore", date("2027-02-10"), series))
+  expect not allows(State {}, state => state.put_series(:meter, "bore", date("2027-02-09"), series))
 }

@@ -1,0 +1,88 @@
+import tasks
+import server/scenarios { Reply, TestClient, power_loss, start }
+import /src/fixtures { moment }
+import /src/scenes { engineer, key_holder, with_small_camp }
+
+with scenarios
+
+// Each pair is a count of seconds into 2027-02-10, and a total.
+fn post_bore(totals: [(Int, Int)], client: TestClient = engineer()) -> Reply {
+  readings = totals.map(((seconds, total_liters)) => {
+    Total { at: moment("2027-02-10T00:00") + 1s * seconds, total_liters }
+  })
+
+  client.post("/meters/bore/readings", json.encode(Totals { readings }))
+}
+
+fn stored_totals() -> List<Int> {
+  reply = engineer().get("/meters/bore/readings?date=2027-02-10")
+  json.decode<Totals>(reply.body).readings.map(total => Int(total.total_liters))
+}
+
+test "readings may come late, out of order or twice, and outlast a power failure" {
+  with_small_camp(() => {
+    expect post_bore([(120, 30), (0, 10)]).body == `{"added":2,"repeated":0}`
+    expect post_bore([(60, 20), (120, 30), (-1, 5)]).body == `{"added":2,"repeated":1}`
+    power_loss()
+    start([])
+    expect stored_totals() == [10, 20, 30]
+  })
+}
+
+test "a conflict refuses the whole batch, until an engineer removes the wrong reading" {
+  with_small_camp(() => {
+    expect post_bore([(0, 99)]).status() == 200
+    expect post_bore([(60, 20), (0, 10)]).text_at("error") == "conflicting_reading"
+    expect stored_totals() == [99]
+
+    expect engineer().delete("/meters/bore/readings/2027-02-10T00:00:00+03:00").status() == 204
+    expect engineer().delete("/meters/bore/readings/2027-02-10T00:00:00+03:00").status() == 404
+    expect post_bore([(60, 20), (0, 10)]).status() == 200
+    expect stored_totals() == [10, 20]
+  })
+}
+
+test "a reading needs a known sensor and a believable clock" {
+  with_small_camp(() => {
+    expect engineer().post("/meters/other/readings", `{"readings":[]}`).status() == 404
+    expect engineer().post("/meters/tower/readings", `{"readings":[]}`).status() == 404
+    for at in ["2027-03-01T13:00:00+03:00", "1970-01-01T00:00:00Z", "9999-12-31T23:59:59Z"] {
+      level = Level { at: time.parse(at) else panic("not a time"), level_mm: 5 }
+      reply = engineer().post("/tanks/tower/readings", json.encode(Levels { readings: [level] }))
+      expect reply.text_at("error") == "wrong_clock"
+    }
+  })
+}
+
+test "a sensor's key posts only for the sensors that it names" {
+  with_small_camp(() => {
+    logger = key_holder(`{"name":"logger","role":"sensor","sensors":["bore","tower"]}`)
+    level = `{"readings":[{"at":"2027-02-10T05:00:00Z","level_mm":7}]}`
+    expect post_bore([(0, 1)], logger).status() == 200
+    expect logger.post("/tanks/tower/readings", level).status() == 200
+    expect engineer().get("/tanks/tower/readings?date=2027-02-10").int_at("readings.0.level_mm")
+      == 7
+
+    expect logger.post("/meters/trunk/readings", `{"readings":[]}`).status() == 403
+    expect post_bore([], key_holder(`{"name":"bore","role":"coordinator"}`)).status() == 403
+  })
+}
+
+test "a day's readings have a quota" {
+  with_small_camp(() => {
+    expect post_bore(List.filled_by(3_000, at => (at, at))).status() == 200
+    expect post_bore([(3_000, 3_000)]).text_at("error") == "too_many_readings"
+    expect post_bore(List.filled_by(5_001, at => (at * 60, at))).status() == 413
+  })
+}
+
+test "batches that arrive together are all kept" {
+  with_small_camp(() => {
+    added = simulate(only: [], () => {
+      tasks.map_index(3, at => post_bore([(at, at), (9, 9)]).int_at("added"))
+    })
+
+    expect added.sum() == 4
+    expect stored_totals() == [0, 1, 2, 9]
+  })
+}
