@@ -1,0 +1,87 @@
+// Aligns readings that were taken at any time to the day's two midnights. Each function is given
+// one sensor's readings in order of time, with some from the days on either side.
+import time
+import ./calendar
+import ./network { GapMinutes, Liters, Mark, Meter, Tank }
+import ./series { Reading }
+
+// Why a meter or a tank can't be relied on for a day.
+pub type Failure = silent | ran_backward | too_fast | out_of_range
+
+// A tank's contents as the day starts and ends.
+pub data Storage { opening: Liters, closing: Liters }
+
+// Returns the value that's `part` of `whole` along the way from `start` to `end`.
+fn interpolate(start: Liters, end: Liters, part: Int, whole: Int) -> Liters {
+  require 0 <= part <= whole
+  claim min(start, end) <= result <= max(start, end)
+
+  if part == 0 { return start }
+  start + ((end - start).mul_div(part, whole, :floor) else panic("a share of Liters fits"))
+}
+
+fn value_at(moment: Moment, before: Reading, after: Reading) -> Liters {
+  elapsed = moment - before.at
+  interpolate(before.value, after.value, elapsed.micros(), (after.at - before.at).micros())
+}
+
+// Returns the positions of the readings on each side of a moment, which are the same if one was
+// taken just then. Fails if they're too far apart to say what happened between them.
+fn bracket(readings: [Reading], moment: Moment, max_gap_minutes: GapMinutes) -> (Size, Size) {
+  after = readings.find_where(reading => reading.at >= moment) else fail Failure.silent
+  if readings[after].at == moment { return (after, after) }
+  if after == 0 or readings[after].at - readings[after - 1].at > 1m * max_gap_minutes {
+    fail Failure.silent
+  }
+
+  (after - 1, after)
+}
+
+// A running total loses nothing in a gap, so only the readings around each midnight are needed.
+pub fn metered_liters(meter: Meter, readings: [Reading], day: time.Date) -> Liters {
+  (start, end) = (calendar.start_of(day), calendar.end_of(day))
+  (first, after_start) = bracket(readings, start, meter.max_gap_minutes)
+  (before_end, last) = bracket(readings, end, meter.max_gap_minutes)
+
+  // Either reading of an impossible step may be the wrong one. So this also tests the step into the
+  // first reading that's used, and the step out of the last.
+  for next in max(first, 1)..min(last + 2, readings.size) {
+    check_step(meter, readings[next - 1], readings[next])
+  }
+
+  opening = value_at(start, readings[first], readings[after_start])
+  value_at(end, readings[before_end], readings[last]) - opening
+}
+
+fn check_step(meter: Meter, before: Reading, after: Reading) {
+  if after.value < before.value { fail Failure.ran_backward }
+
+  limit = meter.max_liters_per_hour else return
+  liters = i128(after.value - before.value)
+  if liters * 1h.micros() > i128(limit) * (after.at - before.at).micros() { fail Failure.too_fast }
+}
+
+pub fn storage(tank: Tank, levels: [Reading], day: time.Date) -> Storage {
+  Storage {
+    opening: contents_at(tank, levels, calendar.start_of(day)),
+    closing: contents_at(tank, levels, calendar.end_of(day)),
+  }
+}
+
+fn contents_at(tank: Tank, levels: [Reading], moment: Moment) -> Liters {
+  (before, after) = bracket(levels, moment, tank.max_gap_minutes)
+  marks = tank.calibration
+  value_at(moment, in_liters(levels[before], marks), in_liters(levels[after], marks))
+}
+
+fn in_liters(level: Reading, marks: [Mark]) -> Reading {
+  for next in 1..marks.size {
+    (below, above) = (marks[next - 1], marks[next])
+    if below.level_mm <= level.value <= above.level_mm {
+      (part, whole) = (level.value - below.level_mm, above.level_mm - below.level_mm)
+      return Reading { at: level.at, value: interpolate(below.liters, above.liters, part, whole) }
+    }
+  }
+
+  fail Failure.out_of_range
+}
