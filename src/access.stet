@@ -26,6 +26,19 @@ pub type Engineer = http.Staff<Text>
 // A coordinator or an engineer.
 pub type Reader = verbs.HasRole<Text, coordinator_rank>
 
+// A driver or an engineer.
+pub check Driver { pub caller: http.SignedIn<Text> }
+
+pub Driver is verbs.Caller<Text> {
+  checks = ["engineer-or-driver"]
+
+  fn admit(take by: http.SignedIn<Text>, _given: (), edit _tx: verbs.NoDatabase) -> Driver {
+    if by.role != engineer_rank and by.role != driver_rank { fail error.forbidden() }
+
+    Driver { caller: by }
+  }
+}
+
 // Someone who may post the readings of the meter or tank in the path.
 pub check Sensor { pub caller: http.SignedIn<Text>, pub id: Id }
 

@@ -10,12 +10,14 @@ import ./access
 import ./routes/networks
 import ./routes/keys
 import ./routes/readings
+import ./routes/deliveries
 import ./state { database }
 
 fn add_routes(edit router: http.Router<Text>) {
   networks.add_routes(edit router)
   keys.add_routes(edit router)
   readings.add_routes(edit router)
+  deliveries.add_routes(edit router)
   router.health("/healthz", () => true)
 }
 

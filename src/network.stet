@@ -20,6 +20,12 @@ pub type PersistentDays = Int where 1 <= it <= 30
 // or at an outlet, such as a hospital. Only zones are balanced.
 pub type Place = source(Id) | zone(Id) | district(Id) | outlet(Id)
 
+pub fn Place.id(self) -> Str {
+  match self {
+    :source(id) | :zone(id) | :district(id) | :outlet(id) => id
+  }
+}
+
 pub fn Place.can_give(self) -> Bool { self is :source(_) | :zone(_) }
 
 pub fn Place.can_receive(self) -> Bool { self is not :source(_) }

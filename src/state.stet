@@ -4,7 +4,8 @@ import time
 import server/saved_state { Tx }
 import server/store
 import ./calendar
-import ./network { Id, Network, SensorKind }
+import ./delivery { Delivery }
+import ./network { Id, Network, Place, SensorKind }
 import ./series { Series }
 
 pub type Role = coordinator | driver | sensor
@@ -26,12 +27,31 @@ NetworkIndexes is store.Indexes<time.Date, Network> {
   }
 }
 
+// A stop is a place that a truck loaded or unloaded at, and the day that it did.
+pub data DeliveryIndexes { day: store.Index<time.Date>, stop: store.Index<(Text, time.Date)> }
+
+DeliveryIndexes is store.Indexes<Id, Delivery> {
+  fn add_keys(edit self, _ticket: Id, delivery: Delivery) {
+    trip = delivery.trip
+    (loaded, delivered) = (calendar.day_of(trip.loaded_at), calendar.day_of(trip.delivered_at))
+    @day.add(loaded)
+    if delivered != loaded { @day.add(delivered) }
+    if delivery.is_void { return }
+
+    @stop.add((trip.from.id(), loaded))
+    @stop.add((trip.to.id(), delivered))
+  }
+}
+
 pub type State {
   // Each is in effect from its day until the next one's.
   pub networks: store.Table<time.Date, Network, store.InMemory, NetworkIndexes> = store.Table(),
 
   // By the sensor's kind, its id and the day, so that a report reads few rows.
   readings: store.Table<(Text, Id, time.Date), Series, store.OnDisk> = store.Table(),
+
+  // By ticket.
+  pub deliveries: store.Table<Id, Delivery, store.OnDisk, DeliveryIndexes> = store.Table(),
 
   // By the holder's name.
   pub keys: store.Table<Id, AccessKey, store.InMemory, KeyIndexes> = store.Table(),
@@ -43,6 +63,15 @@ pub const database = saved_state.Database<State>.new()
 
 pub fn State.network_on(self, day: time.Date) -> Network? {
   @networks.all().through(day).reversed().limit(1).values().pop()
+}
+
+pub fn State.places_on(self, day: time.Date) -> Map<Id, Place> {
+  @network_on(day)?.places() else Map()
+}
+
+// Returns those that were loaded or delivered on the day, with their tickets.
+pub fn State.deliveries_on(self, day: time.Date) -> List<(Id, Delivery)> {
+  @deliveries.all_with_key(it => it.day, day).to_list()
 }
 
 // A sensor of any network counts, since a day's balance needs readings from the days around it.
@@ -65,7 +94,7 @@ pub State is saved_state.Stored {
   }
 
   fn rules(before: State, after: State, edit tx: Tx) {
-    State { networks, readings, keys: _ } = after
+    State { networks, readings, deliveries, keys: _ } = after
 
     are_sound = networks.all_changes(before.networks, (_, _, saved) => saved?.flaw() is none)
     tx.guard_rule("a saved network has no flaw", are_sound)
@@ -76,5 +105,13 @@ pub State is saved_state.Stored {
     })
 
     tx.guard_rule("a reading is filed under its own day", are_filed_by_day)
+
+    are_final = deliveries.all_changes(before.deliveries, (_, former, saved) => {
+      was = former else return true
+      saved == former or saved == some(Delivery { ..was, is_void: true })
+    })
+
+    kept_final = tx.keeps_rule("a delivery changes only by being voided", are_final)
+    proved require kept_final
   }
 }

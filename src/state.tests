@@ -1,4 +1,5 @@
 // Each test breaks a rule on purpose, so that it's noticed if the rule is weakened.
+import ./delivery { Trip }
 import ./fixtures { date, moment, small_camp }
 import ./series { Reading }
 
@@ -20,4 +21,29 @@ test "a reading is filed under its own day" {
   _ = series.add(Reading { at: moment("2027-02-10T00:00"), value: 1 })
   expect allows(State {}, state => state.put_series(:meter, "bore", date("2027-02-10"), series))
   expect not allows(State {}, state => state.put_series(:meter, "bore", date("2027-02-09"), series))
+}
+
+test "a delivery changes only by being voided" {
+  noon = moment("2027-02-10T12:00")
+  trip = Trip {
+    truck: "blue",
+    from: :zone("east"),
+    to: :zone("station"),
+    liters: 5,
+    loaded_at: noon,
+    delivered_at: noon,
+  }
+
+  delivery = Delivery { trip, posted_by: "lina" }
+  from_well = Delivery { ..delivery, trip: Trip { ..trip, from: :source("well") } }
+  var before = State {}
+  before.deliveries.insert("t-1", delivery)
+
+  expect allows(before, state => state.deliveries.put("t-1", Delivery {
+    ..delivery,
+    is_void: true,
+  }))
+
+  expect not allows(before, state => state.deliveries.put("t-1", from_well))
+  expect not allows(before, state => state.deliveries.remove("t-1"))
 }

@@ -7,11 +7,13 @@ import server/verbs { Verbs }
 import /src/access { Engineer, Reader }
 import /src/calendar { Day }
 import /src/network { Flaw, Network }
-import /src/state { database }
+import /src/state { State, database }
+import ./refusals
 
 pub fn add_routes(edit router: http.Router<Text>) {
   router.read("GET /networks", list)
   router.read("GET /networks/:day", show)
+  router.write("DELETE /networks/:day", remove)
 
   // allow(mass-assignment): Engineers are meant to set every field of a network.
   router.with(http.Options { max_body: 2 << 20 }, group => group.write("PUT /networks/:day", put))
@@ -31,9 +33,41 @@ fn put(caller: Engineer, request: Request, day: Day, described: Network) -> Resp
   if described.flaw() is some(flaw) { fail refusal(flaw) }
 
   database.write(request, caller, (state, _) => {
-    state.networks.put(day, described)
+    replace_network(edit state, day, described)
     http.empty(204)
   })
+}
+
+fn remove(caller: Engineer, request: Request, day: Day) -> Response {
+  database.write(request, caller, (state, _) => {
+    if not state.networks.has(day) { fail error.not_found() }
+
+    replace_network(edit state, day, none)
+    http.empty(204)
+  })
+}
+
+// Refuses a change that would leave a delivery without its place. Its water would otherwise drop
+// out of a balance.
+fn replace_network(edit state: State, day: Day, replacement: Network?) {
+  former_places = state.places_on(day)
+  match replacement {
+    some(described) => state.networks.put(day, described)
+    none => state.networks.remove(day)
+  }
+
+  places = state.places_on(day)
+  next_change = state.networks.all().after(day).limit(1).keys().pop()
+  for id, place in former_places {
+    if places.get(id) == some(place) { continue }
+
+    trips = state.deliveries.all_by(it => it.stop).under(id).from((id, day))
+    affected = if next_change is some(end) { trips.before((id, end)) } else { trips }
+    if affected.limit(1).count() > 0 {
+      conflict = error.conflict("is used by a delivery on those days", code: "place_in_use")
+      fail error.with_field(conflict, id)
+    }
+  }
 }
 
 fn refusal(flaw: Flaw) -> error.Error {
@@ -45,5 +79,5 @@ fn refusal(flaw: Flaw) -> error.Error {
     :calibration_not_rising => "must rise in both level and liters"
   }
 
-  error.with_field(error.bad_request(reason, code: "{flaw.kind}"), flaw.field)
+  refusals.invalid(flaw.field, reason)
 }

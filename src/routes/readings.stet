@@ -9,6 +9,7 @@ import /src/calendar { Day }
 import /src/network { Id, Liters, Millimeters, SensorKind }
 import /src/series { Reading, Series }
 import /src/state { State, database }
+import ./refusals
 
 // A reading every 30 seconds fits. This bounds a stored row, and the work of a report.
 const max_readings_per_day = 3_000
@@ -52,8 +53,7 @@ fn post(sensor: Sensor, request: Request, kind: SensorKind, readings: [Reading])
     if not state.has_sensor(kind, sensor.id) { fail error.not_found() }
 
     if readings.find_where(reading => not calendar.has_happened(reading.at, tx.now)) is some(at) {
-      refusal = error.bad_request("can't be in the future, or before 2000", code: "wrong_clock")
-      fail error.with_field(refusal, "readings[{at}].at")
+      fail refusals.wrong_clock("readings[{at}].at")
     }
 
     http.json_of(200, add_all(edit state, kind, sensor.id, readings))
