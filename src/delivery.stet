@@ -1,4 +1,7 @@
 // A tanker's trip with one load.
+import time
+import ./calendar
+import ./ledger { Transfer }
 import ./network { Id, Place }
 
 // This is several times what the largest tanker carries.
@@ -12,6 +15,19 @@ pub data Trip {
   loaded_at: Moment,
   delivered_at: Moment,
 } where from.can_give() and to.can_receive() and loaded_at <= delivered_at
+
+// A load leaves its origin on the day that it's loaded, and arrives on the day that it's delivered.
+pub fn Trip.transfer_on(self, day: time.Date) -> Transfer? {
+  leaves = calendar.day_of(@loaded_at) == day
+  arrives = calendar.day_of(@delivered_at) == day
+  if not leaves and not arrives { return none }
+
+  Transfer {
+    from: if leaves { @from } else { :road },
+    to: if arrives { @to } else { :road },
+    liters: @liters,
+  }
+}
 
 // A void delivery is kept, so that a late repeat of it isn't counted afresh.
 pub data Delivery { trip: Trip, posted_by: Text, is_void: Bool = false }

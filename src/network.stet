@@ -17,18 +17,20 @@ pub type Percent = Int where 0 <= it <= 100
 pub type PersistentDays = Int where 1 <= it <= 30
 
 // New water comes from a source, passes through zones, and ends in a district, where people live,
-// or at an outlet, such as a hospital. Only zones are balanced.
-pub type Place = source(Id) | zone(Id) | district(Id) | outlet(Id)
+// or at an outlet, such as a hospital. Only zones are balanced. The road is where a load is at
+// midnight, if its truck hasn't arrived yet.
+pub type Place = source(Id) | zone(Id) | district(Id) | outlet(Id) | road
 
 pub fn Place.id(self) -> Str {
   match self {
     :source(id) | :zone(id) | :district(id) | :outlet(id) => id
+    :road => "(road)"
   }
 }
 
 pub fn Place.can_give(self) -> Bool { self is :source(_) | :zone(_) }
 
-pub fn Place.can_receive(self) -> Bool { self is not :source(_) }
+pub fn Place.can_receive(self) -> Bool { self is :zone(_) | :district(_) | :outlet(_) }
 
 pub data District { id: Id, population: Population, target_liters_per_person: Target = 35 }
 
