@@ -11,6 +11,7 @@ import ./routes/networks
 import ./routes/keys
 import ./routes/readings
 import ./routes/deliveries
+import ./routes/reports
 import ./state { database }
 
 fn add_routes(edit router: http.Router<Text>) {
@@ -18,6 +19,7 @@ fn add_routes(edit router: http.Router<Text>) {
   keys.add_routes(edit router)
   readings.add_routes(edit router)
   deliveries.add_routes(edit router)
+  reports.add_routes(edit router)
   router.health("/healthz", () => true)
 }
 

@@ -1,7 +1,8 @@
 // Helpers for scenes, which run the real server on a simulated network, disk and clock. Each starts
 // at about noon on 2027-03-01, camp time.
+import json
 import server/scenarios { TestClient, as_user }
-import ./fixtures { small_camp_json }
+import ./fixtures { moment, small_camp_json }
 import ./main as program
 
 pub fn engineer() -> TestClient {
@@ -21,4 +22,41 @@ pub fn with_small_camp(scene: fn()) {
     expect engineer().put("/networks/2027-02-01", small_camp_json).status() == 204
     scene()
   })
+}
+
+// Posts a reading for each hour of some days, from the start of 2027-02-20.
+fn post_hourly(path: Str, field: Str, day_count: Int, value_at: fn(Int) -> Int) {
+  readings = List.filled_by(day_count * 24 + 1, hour => {
+    at = moment("2027-02-20T00:00") + 1h * hour
+    json.object().put("at", at).put(field, value_at(hour)).finish()
+  })
+
+  expect engineer().post(path, `{"readings":[` + readings.join(",") + "]}").status() == 200
+}
+
+// Each day's water passes in its first four hours.
+pub fn post_daily_flows(meter: Str, daily: [Int]) {
+  post_hourly("/meters/{meter}/readings", "total_liters", daily.size, hour => {
+    daily[..hour / 24].sum() + (daily.get(hour / 24) else 0) * min(hour % 24, 4) / 4
+  })
+}
+
+// Takes the liters through bore, trunk, taps-1 and taps-2 on each day from 2027-02-20.
+pub fn post_days(days: [[Int; 4]], silent: Str = "", tower_rise_mm: Int = 0) {
+  for at, meter in ["bore", "trunk", "taps-1", "taps-2"] {
+    if meter != silent { post_daily_flows(meter, days.map(day => day[at])) }
+  }
+
+  post_hourly("/tanks/tower/readings", "level_mm", days.size, hour => tower_rise_mm * hour / 24)
+}
+
+pub fn area_summary(day: Str) -> Text {
+  report = json.parse(engineer().get("/balance?date={day}").body)
+  var lines = List<Text>()
+  for area in report.at("areas").items() {
+    zones = area.at("zones").decode<List<Text>>().join("+")
+    lines.push("{zones} {area.at("verdict").text()} {area.at("unexplained_liters").int()}")
+  }
+
+  lines.join(", ")
 }

@@ -9,6 +9,14 @@ import ./state { State }
 
 pub type Measured<T> = known(T) | failed(Failure)
 
+pub fn Measured.value<T: Copy>(self) -> T? {
+  if self is :known(value) { value } else { none }
+}
+
+pub fn Measured.failure(self) -> Failure? {
+  if self is :failed(why) { why } else { none }
+}
+
 pub data MeterDay { id: Id, from: Place, to: Place, flow: Measured<Liters> }
 pub data TankDay { id: Id, zone: Id, storage: Measured<Storage> }
 
@@ -35,6 +43,12 @@ pub fn Survey.stocks(self) -> List<Stock> {
     :known(storage) = tank.storage else return none
     Stock { zone: tank.zone, storage }
   })
+}
+
+// Whether the camp's totals are whole. A meter between two zones plays no part in them.
+pub fn Survey.covers_camp(self) -> Bool {
+  @meters.all(meter => meter.flow is :known(_) or (meter.from is :zone(_) and meter.to is :zone(_)))
+    and @tanks.all(tank => tank.storage is :known(_))
 }
 
 // Returns none for a day before the first network.

@@ -1,0 +1,111 @@
+// What coordinators read. Each report is worked out from the stored readings as it's asked for.
+import error
+import json { Json }
+import time
+import server/http { Request }
+import server/verbs { Verbs }
+import /src/access { Reader }
+import /src/alignment { Failure }
+import /src/areas { Area, Verdict }
+import /src/calendar { Day }
+import /src/ledger
+import /src/network { Id, Liters }
+import /src/state { State, database }
+import /src/survey { Survey }
+import ./refusals
+
+pub fn add_routes(edit router: http.Router<Text>) { router.read("GET /balance", show_balance) }
+
+data OnDay is http.Query { date: Day? }
+
+// A report is about a day that has ended, by default the latest.
+fn report_day(wanted: Day?) -> time.Date {
+  today = calendar.day_of(Clock.now())
+  day = wanted else return calendar.plus_days(today, -1)
+  if day >= today {
+    fail refusals.invalid("date", "must be a day that has ended")
+  }
+
+  day
+}
+
+fn required_survey(state: State, day: time.Date) -> Survey {
+  survey.of_day(state, day) else fail error.not_found("no network was in effect on that day")
+}
+
+data BalanceReport {
+  date: time.Date,
+  camp: CampView,
+  areas: List<AreaView>,
+  meters: List<MeterView>,
+  tanks: List<TankView>,
+}
+
+BalanceReport is Json
+
+data CampView {
+  supply_liters: Int,
+  to_districts_liters: Int,
+  to_outlets_liters: Int,
+  on_trucks_change_liters: Int,
+  storage_change_liters: Int,
+  unexplained_liters: Int,
+  is_complete: Bool,
+}
+
+data AreaView {
+  zones: List<Id>,
+  inflow_liters: Int,
+  outflow_liters: Int,
+  storage_change_liters: Int,
+  unexplained_liters: Int,
+  verdict: Verdict,
+}
+
+data MeterView { id: Id, liters: Liters?, failure: Failure? }
+data TankView { id: Id, opening_liters: Liters?, closing_liters: Liters?, failure: Failure? }
+
+fn show_balance(_: Reader, request: Request, wanted: OnDay) -> BalanceReport {
+  day = report_day(wanted.date)
+  database.read(request, state => balance_report(day, required_survey(state, day)))
+}
+
+fn balance_report(date: time.Date, measured: Survey) -> BalanceReport {
+  meters = measured.meters.map(meter => {
+    MeterView { id: meter.id, liters: meter.flow.value(), failure: meter.flow.failure() }
+  })
+
+  tanks = measured.tanks.map(tank => TankView {
+    id: tank.id,
+    opening_liters: tank.storage.value()?.opening,
+    closing_liters: tank.storage.value()?.closing,
+    failure: tank.storage.failure(),
+  })
+
+  area_views = areas.balance(measured).map(area => area_view(area))
+  BalanceReport { date, camp: camp_view(measured), areas: area_views, meters, tanks }
+}
+
+fn camp_view(measured: Survey) -> CampView {
+  totals = ledger.totals(measured.transfers(), measured.stocks())
+  CampView {
+    supply_liters: totals.supply,
+    to_districts_liters: totals.to_districts,
+    to_outlets_liters: totals.to_outlets,
+    on_trucks_change_liters: totals.on_trucks_change,
+    storage_change_liters: totals.storage_change,
+    unexplained_liters: totals.unexplained(),
+    is_complete: measured.covers_camp(),
+  }
+}
+
+fn area_view(area: Area) -> AreaView {
+  AreaView {
+    zones: area.zones,
+    inflow_liters: area.balance.inflow,
+    outflow_liters: area.balance.outflow,
+    storage_change_liters: area.balance.storage_change,
+    unexplained_liters: area.balance.unexplained(),
+    verdict: area.verdict,
+  }
+}
