@@ -12,6 +12,7 @@ import ./routes/keys
 import ./routes/readings
 import ./routes/deliveries
 import ./routes/reports
+import ./routes/faults
 import ./state { database }
 
 fn add_routes(edit router: http.Router<Text>) {
@@ -20,6 +21,7 @@ fn add_routes(edit router: http.Router<Text>) {
   readings.add_routes(edit router)
   deliveries.add_routes(edit router)
   reports.add_routes(edit router)
+  faults.add_routes(edit router)
   router.health("/healthz", () => true)
 }
 

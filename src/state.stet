@@ -43,12 +43,20 @@ DeliveryIndexes is store.Indexes<Id, Delivery> {
   }
 }
 
+pub type Note = Text where it.size <= 1_000
+
+// A fault with no last day hasn't been mended yet.
+pub data Fault { last_day: time.Date?, note: Note }
+
 pub type State {
   // Each is in effect from its day until the next one's.
   pub networks: store.Table<time.Date, Network, store.InMemory, NetworkIndexes> = store.Table(),
 
   // By the sensor's kind, its id and the day, so that a report reads few rows.
   readings: store.Table<(Text, Id, time.Date), Series, store.OnDisk> = store.Table(),
+
+  // By the sensor's id and the fault's first day.
+  pub faults: store.Table<(Id, time.Date), Fault> = store.Table(),
 
   // By ticket.
   pub deliveries: store.Table<Id, Delivery, store.OnDisk, DeliveryIndexes> = store.Table(),
@@ -79,6 +87,11 @@ pub fn State.has_sensor(self, kind: SensorKind, id: Id) -> Bool {
   @networks.count_by(it => it.sensor, (kind.name, id)) > 0
 }
 
+pub fn State.is_faulty(self, sensor: Id, day: time.Date) -> Bool {
+  begun = @faults.all().under(sensor).through((sensor, day)).values()
+  begun.any(fault => if fault.last_day is some(last_day) { day <= last_day } else { true })
+}
+
 pub fn State.series(self, kind: SensorKind, id: Id, day: time.Date) -> Series {
   @readings.get((kind.name, id, day)) else Series()
 }
@@ -94,7 +107,7 @@ pub State is saved_state.Stored {
   }
 
   fn rules(before: State, after: State, edit tx: Tx) {
-    State { networks, readings, deliveries, keys: _ } = after
+    State { networks, readings, deliveries, faults: _, keys: _ } = after
 
     are_sound = networks.all_changes(before.networks, (_, _, saved) => saved?.flaw() is none)
     tx.guard_rule("a saved network has no flaw", are_sound)

@@ -65,22 +65,32 @@ pub fn of_day(state: State, day: time.Date) -> Survey? {
 }
 
 fn read_meter(state: State, meter: Meter, places: Map<Id, Place>, day: time.Date) -> MeterDay {
-  readings = readings_around(state, :meter, meter.id, day)
+  flow =
+    measure(state, :meter, meter.id, day, totals => alignment.metered_liters(meter, totals, day))
   MeterDay {
     id: meter.id,
     from: places.get(meter.from) else panic("a saved network has no flaw"),
     to: places.get(meter.to) else panic("a saved network has no flaw"),
-    flow: (:known(alignment.metered_liters(meter, readings, day))) catch why { :failed(why) },
+    flow,
   }
 }
 
 fn read_tank(state: State, tank: Tank, day: time.Date) -> TankDay {
-  levels = readings_around(state, :tank, tank.id, day)
-  TankDay {
-    id: tank.id,
-    zone: tank.zone,
-    storage: (:known(alignment.storage(tank, levels, day))) catch why { :failed(why) },
-  }
+  storage = measure(state, :tank, tank.id, day, levels => alignment.storage(tank, levels, day))
+  TankDay { id: tank.id, zone: tank.zone, storage }
+}
+
+fn measure<T: Owned>(
+  state: State,
+  kind: SensorKind,
+  id: Id,
+  day: time.Date,
+  align: fn([Reading]) -> T fails Failure,
+) -> Measured<T> {
+  if state.is_faulty(id, day) { return :failed(:reported_faulty) }
+
+  readings = readings_around(state, kind, id, day)
+  :known(align(readings) catch why { return :failed(why) })
 }
 
 // Returns the day's readings and two more on each side, which is all that alignment looks at. No
