@@ -6,7 +6,14 @@ import ./network { GapMinutes, Liters, Mark, Meter, Tank }
 import ./series { Reading }
 
 // Why a meter or a tank can't be relied on for a day.
-pub type Failure = silent | ran_backward | too_fast | out_of_range | reported_faulty
+pub type Failure =
+  | silent
+  | ran_backward
+  | too_fast
+  | out_of_range
+  | reported_faulty
+  | possibly_stuck
+  | contradicted
 
 // A tank's contents as the day starts and ends.
 pub data Storage { opening: Liters, closing: Liters }

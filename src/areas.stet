@@ -63,7 +63,7 @@ fn judge(account: Balance, rule: LossRule) -> Verdict {
 
 // The difference that's put down to imprecise sensors. It's a share of the area's water, which is
 // what came in and what was drawn from its tanks.
-fn tolerance(account: Balance, rule: LossRule) -> Int {
+pub fn tolerance(account: Balance, rule: LossRule) -> Int {
   water = account.inflow + max(-account.storage_change, 0)
   max(water * rule.percent / 100, rule.liters)
 }

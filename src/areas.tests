@@ -1,36 +1,4 @@
-import ./alignment { Storage }
-import ./fixtures { small_camp }
-import ./network { Liters }
-import ./survey { MeterDay, TankDay }
-
-// Takes the liters that bore, trunk, taps-1 and taps-2 counted, with none for a silent one.
-fn small_survey(counts: [Liters?]) -> Survey {
-  network = small_camp()
-  places = network.places()
-  meters = List.filled_by(counts.size, at => {
-    meter = network.meters[at]
-    MeterDay {
-      id: meter.id,
-      from: places.get(meter.from) else panic("no such place"),
-      to: places.get(meter.to) else panic("no such place"),
-      flow: if counts[at] is some(liters) { :known(liters) } else { :failed(:silent) },
-    }
-  })
-
-  tower = TankDay {
-    id: "tower",
-    zone: "station",
-    storage: :known(Storage { opening: 9, closing: 9 }),
-  }
-
-  Survey { network, meters, tanks: [tower], trucked: [] }
-}
-
-fn summary(survey: Survey) -> Text {
-  balance(survey)
-    .map(area => "{area.zones.join("+")} {area.verdict.name} {area.balance.unexplained()}")
-    .join(", ")
-}
+import ./fixtures { small_survey, summary }
 
 test "a loss is found in its own zone while the meters work" {
   expect summary(small_survey([100_000, 60_000, 40_000, 40_000]))

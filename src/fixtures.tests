@@ -1,7 +1,10 @@
 // Values that several test files use.
 import json
 import time
-import ./network { Network }
+import ./alignment { Storage }
+import ./areas
+import ./network { Liters, Network }
+import ./survey { MeterDay, Survey, TankDay }
 
 pub fn date(text: Str) -> time.Date { time.Date.parse(text) else panic("not a date") }
 
@@ -29,3 +32,32 @@ pub const small_camp_json = `
   `
 
 pub fn small_camp() -> Network { json.decode<Network>(small_camp_json) }
+
+// Takes the liters that bore, trunk, taps-1 and taps-2 counted, with none for a silent one.
+pub fn small_survey(counts: [Liters?]) -> Survey {
+  network = small_camp()
+  places = network.places()
+  meters = List.filled_by(counts.size, at => {
+    meter = network.meters[at]
+    MeterDay {
+      id: meter.id,
+      from: places.get(meter.from) else panic("no such place"),
+      to: places.get(meter.to) else panic("no such place"),
+      flow: if counts[at] is some(liters) { :known(liters) } else { :failed(:silent) },
+    }
+  })
+
+  tower = TankDay {
+    id: "tower",
+    zone: "station",
+    storage: :known(Storage { opening: 9, closing: 9 }),
+  }
+
+  Survey { network, meters, tanks: [tower], trucked: [] }
+}
+
+pub fn summary(survey: Survey) -> Text {
+  areas.balance(survey)
+    .map(area => "{area.zones.join("+")} {area.verdict.name} {area.balance.unexplained()}")
+    .join(", ")
+}

@@ -2,6 +2,7 @@
 import time
 import ./alignment { Failure, Storage }
 import ./calendar
+import ./cross_check
 import ./ledger { Stock, Transfer }
 import ./network { Id, Liters, Meter, Network, Place, SensorKind, Tank }
 import ./series { Reading }
@@ -61,7 +62,7 @@ pub fn of_day(state: State, day: time.Date) -> Survey? {
     if delivery.is_void { none } else { delivery.trip.transfer_on(day) }
   })
 
-  Survey { network, meters, tanks, trucked }
+  cross_check.apply(Survey { network, meters, tanks, trucked })
 }
 
 fn read_meter(state: State, meter: Meter, places: Map<Id, Place>, day: time.Date) -> MeterDay {

@@ -78,3 +78,12 @@ test "a day with no readings is unknown" {
     expect engineer().get("/balance").json_at("camp.is_complete") == "false"
   })
 }
+
+test "a meter that keeps posting the same total doesn't put a loss on the zone before it" {
+  with_small_camp(() => {
+    post_days([[100_000, 0, 40_000, 60_000]])
+    expect area_summary("2027-02-20") == "station+east balanced 0"
+    expect engineer().get("/balance?date=2027-02-20").text_at("meters.1.failure")
+      == "possibly_stuck"
+  })
+}
