@@ -13,6 +13,7 @@ import /src/network { Id, Liters }
 import /src/state { State, database }
 import /src/survey { Survey }
 import ./refusals
+import ../gather
 
 pub fn add_routes(edit router: http.Router<Text>) { router.read("GET /balance", show_balance) }
 
@@ -30,7 +31,7 @@ fn report_day(wanted: Day?) -> time.Date {
 }
 
 fn required_survey(state: State, day: time.Date) -> Survey {
-  survey.of_day(state, day) else fail error.not_found("no network was in effect on that day")
+  gather.survey_on(state, day) else fail error.not_found("no network was in effect on that day")
 }
 
 data BalanceReport {
