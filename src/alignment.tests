@@ -1,9 +1,4 @@
-import ./fixtures { date, moment }
-
-// Each pair is a count of minutes from the start of the tenth, and a value.
-fn readings_of(pairs: [(Int, Int)]) -> List<Reading> {
-  pairs.map(((minutes, value)) => Reading { at: moment("2027-02-10T00:00") + 1m * minutes, value })
-}
+import ./fixtures { date, readings_of }
 
 fn tenth() -> time.Date { date("2027-02-10") }
 

@@ -4,6 +4,7 @@ import time
 import ./alignment { Storage }
 import ./areas
 import ./network { Liters, Network }
+import ./series { Reading }
 import ./survey { MeterDay, Survey, TankDay }
 
 pub fn date(text: Str) -> time.Date { time.Date.parse(text) else panic("not a date") }
@@ -60,4 +61,9 @@ pub fn summary(survey: Survey) -> Text {
   areas.balance(survey)
     .map(area => "{area.zones.join("+")} {area.verdict.name} {area.balance.unexplained()}")
     .join(", ")
+}
+
+// Each pair is a count of minutes from the start of 2027-02-10, and a value.
+pub fn readings_of(pairs: [(Int, Int)]) -> List<Reading> {
+  pairs.map(((minutes, value)) => Reading { at: moment("2027-02-10T00:00") + 1m * minutes, value })
 }
