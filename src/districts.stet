@@ -25,6 +25,13 @@ pub fn Supply.liters_per_person(self) -> Tenths {
   Tenths.units((@liters() * 10).floor_div(@district.population))
 }
 
+pub fn Supply.percent_of(self, camp_supply: Int?) -> Tenths? {
+  whole = try camp_supply
+  if whole == 0 or not @is_complete { return none }
+
+  Tenths.from_ratio(@liters() * 100, whole, :half_even)
+}
+
 pub type Standing = met | below | unknown
 
 pub fn Supply.standing(self) -> Standing {

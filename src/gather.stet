@@ -1,15 +1,15 @@
 // Gathers what was measured on a day from the store.
 import time
-import ./alignment
+import ./alignment { Failure }
 import ./calendar
 import ./cross_check
-import ./network
-import ./series
-import ./state
-import ./survey
+import ./network { Id, Meter, Place, SensorKind, Tank }
+import ./series { Reading }
+import ./state { State }
+import ./survey { Measured, MeterDay, Survey, TankDay }
 
 // Returns none for a day before the first network.
-pub fn survey_on(state: state.State, day: time.Date) -> survey.Survey? {
+pub fn survey_on(state: State, day: time.Date) -> Survey? {
   network = try state.network_on(day)
   places = network.places()
   meters = network.meters.map(meter => read_meter(state, meter, places, day))
@@ -18,18 +18,13 @@ pub fn survey_on(state: state.State, day: time.Date) -> survey.Survey? {
     if delivery.is_void { none } else { delivery.trip.transfer_on(day) }
   })
 
-  cross_check.apply(survey.Survey { network, meters, tanks, trucked })
+  cross_check.apply(Survey { network, meters, tanks, trucked })
 }
 
-fn read_meter(
-  state: state.State,
-  meter: network.Meter,
-  places: Map<network.Id, network.Place>,
-  day: time.Date,
-) -> survey.MeterDay {
+fn read_meter(state: State, meter: Meter, places: Map<Id, Place>, day: time.Date) -> MeterDay {
   flow =
     measure(state, :meter, meter.id, day, totals => alignment.metered_liters(meter, totals, day))
-  survey.MeterDay {
+  MeterDay {
     id: meter.id,
     from: places.get(meter.from) else panic("a saved network has no flaw"),
     to: places.get(meter.to) else panic("a saved network has no flaw"),
@@ -37,18 +32,18 @@ fn read_meter(
   }
 }
 
-fn read_tank(state: state.State, tank: network.Tank, day: time.Date) -> survey.TankDay {
+fn read_tank(state: State, tank: Tank, day: time.Date) -> TankDay {
   storage = measure(state, :tank, tank.id, day, levels => alignment.storage(tank, levels, day))
-  survey.TankDay { id: tank.id, zone: tank.zone, storage }
+  TankDay { id: tank.id, zone: tank.zone, storage }
 }
 
 fn measure<T: Owned>(
-  state: state.State,
-  kind: network.SensorKind,
-  id: network.Id,
+  state: State,
+  kind: SensorKind,
+  id: Id,
   day: time.Date,
-  align: fn([series.Reading]) -> T fails alignment.Failure,
-) -> survey.Measured<T> {
+  align: fn([Reading]) -> T fails Failure,
+) -> Measured<T> {
   if state.is_faulty(id, day) { return :failed(:reported_faulty) }
 
   readings = readings_around(state, kind, id, day)
@@ -57,13 +52,8 @@ fn measure<T: Owned>(
 
 // Returns the day's readings and two more on each side, which is all that alignment looks at. No
 // gap may be over two days long, so it doesn't search further than that.
-fn readings_around(
-  state: state.State,
-  kind: network.SensorKind,
-  id: network.Id,
-  day: time.Date,
-) -> List<series.Reading> {
-  var earlier = List<series.Reading>(), later = List<series.Reading>()
+pub fn readings_around(state: State, kind: SensorKind, id: Id, day: time.Date) -> List<Reading> {
+  var earlier = List<Reading>(), later = List<Reading>()
   for distance in 1..=2 {
     if earlier.size < 2 {
       series = state.series(kind, id, calendar.plus_days(day, -distance))

@@ -1,7 +1,7 @@
 // All that was measured on one day.
 import ./alignment { Failure, Storage }
 import ./ledger { Stock, Transfer }
-import ./network { Id, Liters, Meter, Network, Place, SensorKind, Tank }
+import ./network { Id, Liters, Network, Place }
 
 pub type Measured<T> = known(T) | failed(Failure)
 
@@ -45,4 +45,11 @@ pub fn Survey.stocks(self) -> List<Stock> {
 pub fn Survey.covers_camp(self) -> Bool {
   @meters.all(meter => meter.flow is :known(_) or (meter.from is :zone(_) and meter.to is :zone(_)))
     and @tanks.all(tank => tank.storage is :known(_))
+}
+
+// The camp's new water, or none if a meter from a source has failed.
+pub fn Survey.known_supply(self) -> Int? {
+  if @meters.any(meter => meter.from is :source(_) and meter.flow is :failed(_)) { return none }
+
+  ledger.totals(@transfers(), []).supply
 }

@@ -8,14 +8,27 @@ import /src/access { Reader }
 import /src/alignment { Failure }
 import /src/areas { Area, Verdict }
 import /src/calendar { Day }
+import /src/districts { Standing, Supply, Tenths }
 import /src/ledger
-import /src/network { Id, Liters }
+import /src/network { District, Id, Liters }
 import /src/state { State, database }
+import /src/supply_hours
 import /src/survey { Survey }
 import ./refusals
 import ../gather
 
-pub fn add_routes(edit router: http.Router<Text>) { router.read("GET /balance", show_balance) }
+part district_report
+
+// How far back one report looks, which bounds its work.
+const max_days = 366
+
+pub fn add_routes(edit router: http.Router<Text>) {
+  // The work is in `database.read`, so a long report doesn't hold up other requests.
+  router.with(http.Options { cpu: 30s }, group => {
+    group.read("GET /balance", show_balance)
+    group.read("GET /districts", show_districts)
+  })
+}
 
 data OnDay is http.Query { date: Day? }
 

@@ -1,4 +1,5 @@
 import server/scenarios
+import /src/fixtures { small_camp_json }
 import /src/scenes { area_summary, engineer, post_days, post_daily_flows, with_small_camp }
 
 with scenarios
@@ -63,7 +64,7 @@ test "zones are merged until the late readings of the meter between them arrive"
 
 test "a report is about a day that has ended and had a network" {
   with_small_camp(() => {
-    for path in ["/balance"] {
+    for path in ["/balance", "/districts"] {
       expect engineer().get(path).text_at("date") == "2027-02-28"
       expect engineer().get("{path}?date=2027-03-01").status() == 400
       expect engineer().get("{path}?date=0000-01-01").status() == 400
@@ -85,5 +86,69 @@ test "a meter that keeps posting the same total doesn't put a loss on the zone b
     expect area_summary("2027-02-20") == "station+east balanced 0"
     expect engineer().get("/balance?date=2027-02-20").text_at("meters.1.failure")
       == "possibly_stuck"
+  })
+}
+
+fn district_views(day: Str) -> List<DistrictView> {
+  json.decode<DistrictReport>(engineer().get("/districts?date={day}").body).districts
+}
+
+test "the district that has been short for longest comes first" {
+  with_small_camp(() => {
+    post_days([
+      [110_000, 70_000, 30_000, 70_000],
+      [90_000, 50_000, 40_000, 50_000],
+      [100_000, 60_000, 40_000, 60_000],
+    ])
+    truck("top-up", "station", "district-1", 5_000)
+
+    expect district_views("2027-02-22")[0] == DistrictView {
+      id: "district-2",
+      population: 2000,
+      piped_liters: 60_000,
+      trucked_liters: 0,
+      is_complete: true,
+      percent_of_supply: 60.0,
+      liters_per_person: 30.0,
+      target_liters_per_person: 35,
+      hours_of_supply: 4.0,
+      standing: :below,
+      consecutive_days_below_target: 2,
+      days_unknown: 0,
+      may_be_longer: false,
+    }
+
+    expect district_views("2027-02-20").all(view => view.standing is :met)
+  })
+}
+
+test "a meter that goes silent neither ends a shortfall nor adds to it" {
+  with_small_camp(() => {
+    post_days(List.filled(2, [90_000, 50_000, 40_000, 50_000]))
+    view = district_views("2027-02-24")[0]
+    expect view.standing == :unknown and not view.is_complete
+    expect view.hours_of_supply is none and view.percent_of_supply is none
+    expect (view.consecutive_days_below_target, view.days_unknown) == (2, 3)
+  })
+}
+
+test "new arrivals don't change the days before they came" {
+  with_small_camp(() => {
+    post_days(List.filled(3, [110_000, 70_000, 40_000, 70_000]))
+    grown = small_camp_json.replace(`"population": 1000`, `"population": 1600`)
+    expect engineer().put("/networks/2027-02-22", grown).status() == 204
+    view = district_views("2027-02-22")[0]
+    expect view.liters_per_person == 25.0 and view.consecutive_days_below_target == 1
+  })
+}
+
+test "a shortfall of over a year says that it was cut off" {
+  with_small_camp(() => {
+    unserved = `{"sources":[],"zones":[],"meters":[],"districts":[{"id":"far","population":9}]}`
+    expect engineer().put("/networks/2026-01-01", unserved).status() == 204
+    for (day, expected) in [("2026-12-31", (365, false)), ("2027-01-31", (366, true))] {
+      view = district_views(day)[0]
+      expect (view.consecutive_days_below_target, view.may_be_longer) == expected
+    }
   })
 }

@@ -1,0 +1,92 @@
+// Which districts receive too little.
+part of reports
+
+data DistrictReport is Json { date: time.Date, districts: List<DistrictView> }
+
+data DistrictView {
+  id: Id,
+  population: Int,
+  piped_liters: Int,
+  trucked_liters: Int,
+  is_complete: Bool,
+  percent_of_supply: Tenths?,
+  liters_per_person: Tenths,
+  target_liters_per_person: Int,
+  hours_of_supply: Hours?,
+  standing: Standing,
+  consecutive_days_below_target: Int,
+  days_unknown: Int,
+  may_be_longer: Bool,
+}
+
+type Hours = Decimal(2)
+
+fn show_districts(_: Reader, request: Request, wanted: OnDay) -> DistrictReport {
+  day = report_day(wanted.date)
+  database.read(request, state => district_report(state, day))
+}
+
+fn district_report(state: State, date: time.Date) -> DistrictReport {
+  measured = required_survey(state, date)
+  camp_supply = measured.known_supply()
+  histories = standings_until_met(state, measured.network.districts, date)
+
+  var views = List<DistrictView>()
+  for at, district in measured.network.districts {
+    supply = districts.supply(measured, district)
+    shortfall = districts.shortfall(histories[at])
+    views.push(DistrictView {
+      id: district.id,
+      population: district.population,
+      piped_liters: supply.piped,
+      trucked_liters: supply.trucked,
+      is_complete: supply.is_complete,
+      percent_of_supply: supply.percent_of(camp_supply),
+      liters_per_person: supply.liters_per_person(),
+      target_liters_per_person: district.target_liters_per_person,
+      hours_of_supply: hours_of_supply(state, measured, supply, date),
+      standing: supply.standing(),
+      consecutive_days_below_target: shortfall.days_below,
+      days_unknown: shortfall.days_unknown,
+      may_be_longer: histories[at].size == max_days and not histories[at].has(:met),
+    })
+  }
+
+  views.sort_by(view => (-view.consecutive_days_below_target, view.liters_per_person.units))
+  DistrictReport { date, districts: views }
+}
+
+// Returns each district's standings from `last_day` backward, as far as a day on which it met its
+// target or wasn't in the network. Each day goes by its own population and target.
+fn standings_until_met(
+  state: State,
+  wanted: [District],
+  last_day: time.Date,
+) -> List<List<Standing>> {
+  var histories = List.filled(wanted.size, List<Standing>())
+  var unfinished = List.filled_by(wanted.size, at => at)
+  for age in 0..max_days {
+    if unfinished.is_empty() { break }
+
+    measured = gather.survey_on(state, calendar.plus_days(last_day, -age)) else break
+    for at in replace(edit unfinished, []) {
+      district =
+        measured.network.districts.first_where(each => each.id == wanted[at].id) else continue
+      standing = districts.supply(measured, district).standing()
+      histories[at].push(standing)
+      if standing is not :met { unfinished.push(at) }
+    }
+  }
+
+  histories
+}
+
+fn hours_of_supply(state: State, measured: Survey, supply: Supply, day: time.Date) -> Hours? {
+  if not supply.is_complete { return none }
+
+  readings = measured.network.meters
+    .filter(meter => meter.to == supply.district.id)
+    .map(meter => gather.readings_around(state, :meter, meter.id, day))
+  flowing = try supply_hours.time_flowing(readings, day)
+  Hours.units(flowing.ms() * 100 / 1h.ms())
+}
