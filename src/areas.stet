@@ -26,6 +26,16 @@ pub fn balance(survey: Survey) -> List<Area> {
   })
 }
 
+// Says where in the list each zone's area is.
+pub fn positions_by_zone(balanced: [Area]) -> Map<Id, Size> {
+  var positions = Map<Id, Size>()
+  for position, area in balanced {
+    for zone in area.zones { positions[zone] = position }
+  }
+
+  positions
+}
+
 fn merge_across_failures(survey: Survey) -> Grouping {
   links = survey.meters.filter_map(meter => match (meter.flow, meter.from, meter.to) {
     (:failed(_), :zone(from), :zone(to)) => some(Link { from, to })

@@ -18,10 +18,7 @@ pub fn apply(take survey: Survey) -> Survey {
 
 fn find_suspects(survey: Survey) -> List<(Size, Failure)> {
   balanced = areas.balance(survey)
-  var positions = Map<Id, Size>()
-  for position, area in balanced {
-    for zone in area.zones { positions[zone] = position }
-  }
+  positions = areas.positions_by_zone(balanced)
 
   var suspects = List<(Size, Failure)>()
   for position, meter in survey.meters {

@@ -1,0 +1,80 @@
+// Finds the areas whose loss persists, though zones may be merged differently from day to day.
+import time
+import ./areas { Area }
+import ./network { Id }
+
+pub type BalancedDay { date: time.Date, areas: List<Area>, positions: Map<Id, Size> }
+
+pub fn BalancedDay.new(date: time.Date, take balanced: List<Area>) -> BalancedDay {
+  positions = areas.positions_by_zone(balanced)
+  BalancedDay { date, areas: balanced, positions }
+}
+
+// The areas that have any of these zones. A zone may not have existed on this day.
+fn BalancedDay.touching(self, zones: [Id]) -> List<Area> {
+  Set.of(zones.filter_map(zone => @positions.get(zone))).map(position => copy @areas[position])
+}
+
+pub data LossDay { date: time.Date, area: Area }
+
+// The days are latest first. One may come twice, if two parts of the area each lost water.
+pub data PersistentLoss { zones: List<Id>, days: List<LossDay> }
+
+pub fn PersistentLoss.day_count(self) -> Int { Set.of(@days.map(day => day.date)).size }
+
+pub fn PersistentLoss.liters(self) -> Int { @days.sum(day => day.area.balance.unexplained()) }
+
+// Takes the days latest first. Smaller areas are tried first, and a larger one only gets the losses
+// that they didn't, so no liter is reported twice.
+pub fn find(history: [BalancedDay], min_days: Int) -> List<PersistentLoss> {
+  var found = List<PersistentLoss>(), reported = Set<(time.Date, List<Id>)>()
+  for zones in candidates(history) {
+    days = current_run(history, zones).filter(day => not reported.has((day.date, day.area.zones)))
+    loss = PersistentLoss { zones, days }
+    if loss.day_count() < min_days { continue }
+
+    for day in loss.days { reported.add((day.date, day.area.zones)) }
+    found.push(loss)
+  }
+
+  found
+}
+
+// The zones of each area that showed a loss on some day, smallest first.
+fn candidates(history: [BalancedDay]) -> List<List<Id>> {
+  var seen = Set<List<Id>>()
+  for day in history {
+    for area in day.areas {
+      if area.verdict is :loss { seen.add(area.zones.sorted()) }
+    }
+  }
+
+  seen.keys().sorted_by(zones => zones.size)
+}
+
+// The losses that lay wholly within these zones, since the last day that cleared them.
+fn current_run(history: [BalancedDay], zones: [Id]) -> List<LossDay> {
+  inside = Set.of(zones)
+  var run = List<LossDay>()
+  for day in history {
+    touching = day.touching(zones)
+    if touching.all(area => clears(area, inside)) { break }
+
+    for area in touching {
+      if area.verdict is :loss and is_within(area, inside) {
+        run.push(LossDay { date: day.date, area })
+      }
+    }
+  }
+
+  run
+}
+
+fn is_within(area: Area, zones: Set<Id>) -> Bool { area.zones.all(zone => zones.has(zone)) }
+
+// A larger area's tolerance can hide a small zone's leak, so it only clears one if nothing is
+// missing.
+fn clears(area: Area, zones: Set<Id>) -> Bool {
+  area.verdict is :balanced | :surplus
+    and (is_within(area, zones) or area.balance.unexplained() <= 0)
+}
