@@ -10,14 +10,15 @@ import /src/areas { Area, Verdict }
 import /src/calendar { Day }
 import /src/districts { Standing, Supply, Tenths }
 import /src/ledger
+import /src/losses { BalancedDay, PersistentLoss }
 import /src/network { District, Id, Liters }
 import /src/state { State, database }
 import /src/supply_hours
-import /src/survey { Survey }
+import /src/survey { MeterDay, Survey }
 import ./refusals
 import ../gather
 
-part district_report
+part district_report, loss_report
 
 // How far back one report looks, which bounds its work.
 const max_days = 366
@@ -27,6 +28,7 @@ pub fn add_routes(edit router: http.Router<Text>) {
   router.with(http.Options { cpu: 30s }, group => {
     group.read("GET /balance", show_balance)
     group.read("GET /districts", show_districts)
+    group.read("GET /losses", show_losses)
   })
 }
 

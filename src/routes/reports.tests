@@ -64,7 +64,7 @@ test "zones are merged until the late readings of the meter between them arrive"
 
 test "a report is about a day that has ended and had a network" {
   with_small_camp(() => {
-    for path in ["/balance", "/districts"] {
+    for path in ["/balance", "/districts", "/losses"] {
       expect engineer().get(path).text_at("date") == "2027-02-28"
       expect engineer().get("{path}?date=2027-03-01").status() == 400
       expect engineer().get("{path}?date=0000-01-01").status() == 400
@@ -77,6 +77,7 @@ test "a day with no readings is unknown" {
   with_small_camp(() => {
     expect area_summary("2027-02-28") == "station+east unknown 0"
     expect engineer().get("/balance").json_at("camp.is_complete") == "false"
+    expect engineer().get("/losses").json_at("unjudged_zones") == `["station","east"]`
   })
 }
 
@@ -150,5 +151,48 @@ test "a shortfall of over a year says that it was cut off" {
       view = district_views(day)[0]
       expect (view.consecutive_days_below_target, view.may_be_longer) == expected
     }
+  })
+}
+
+fn loss_views(query: Str) -> List<LossView> {
+  json.decode<LossReport>(engineer().get("/losses?{query}").body).losses
+}
+
+test "a leak is reported from its third day until it's mended" {
+  with_small_camp(() => {
+    leaking = [100_000, 60_000, 40_000, 40_000]
+    post_days([leaking, leaking, leaking, leaking, [100_000, 60_000, 40_000, 60_000]])
+
+    expect loss_views("date=2027-02-21").is_empty()
+    expect loss_views("date=2027-02-22") == [
+      LossView {
+        zones: ["east"],
+        days_with_loss: 3,
+        first_day: fixtures.date("2027-02-20"),
+        last_day: fixtures.date("2027-02-22"),
+        unexplained_liters: 60_000,
+        idle_meters: [],
+      },
+    ]
+
+    expect loss_views("date=2027-02-23")[0].days_with_loss == 4
+    expect loss_views("date=2027-02-23&days=3")[0].days_with_loss == 3
+    expect loss_views("date=2027-02-24").is_empty()
+  })
+}
+
+test "a leak beyond a silent meter is put on both zones together" {
+  with_small_camp(() => {
+    post_days(List.filled(3, [100_000, 60_000, 40_000, 40_000]), silent: "trunk")
+    expect loss_views("date=2027-02-22").map(view => view.zones.join("+")) == ["east+station"]
+  })
+}
+
+test "the largest loss comes first, and names a meter out of it that counted nothing" {
+  with_small_camp(() => {
+    post_days(List.filled(3, [120_000, 60_000, 40_000, 0]))
+    views = loss_views("date=2027-02-22")
+    expect views.map(view => "{view.zones[0]}:{view.idle_meters.join(",")}")
+      == ["east:taps-2", "station:"]
   })
 }

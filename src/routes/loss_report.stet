@@ -1,0 +1,61 @@
+// Where water keeps going missing.
+part of reports
+
+type DayCount = Int where 1 <= it <= max_days
+
+data Period is http.Query { date: Day?, days: DayCount = 30 }
+data LossReport is Json { date: time.Date, losses: List<LossView>, unjudged_zones: List<Id> }
+
+data LossView {
+  zones: List<Id>,
+  days_with_loss: Int,
+  first_day: time.Date,
+  last_day: time.Date,
+  unexplained_liters: Int,
+  idle_meters: List<Id>,
+}
+
+fn show_losses(_: Reader, request: Request, period: Period) -> LossReport {
+  day = report_day(period.date)
+  database.read(request, state => loss_report(state, day, period.days))
+}
+
+fn loss_report(state: State, date: time.Date, day_count: DayCount) -> LossReport {
+  latest = required_survey(state, date)
+  var history = List<BalancedDay>(), idle = Map<time.Date, List<MeterDay>>()
+  for age in 0..day_count {
+    day = calendar.plus_days(date, -age)
+    measured = gather.survey_on(state, day) else break
+    history.push(BalancedDay(day, areas.balance(measured)))
+    idle[day] = measured.meters.filter(meter => meter.flow is :known(0))
+  }
+
+  views = losses.find(history, latest.network.loss_rule.days).map(loss => loss_view(loss, idle))
+
+  // Without these, a camp whose meters had all failed would seem to have no losses.
+  unjudged = areas.balance(latest).filter(area => area.verdict is :unknown)
+  LossReport {
+    date,
+    losses: views.sorted_by(view => -view.unexplained_liters),
+    unjudged_zones: unjudged.flat_map(area => area.zones),
+  }
+}
+
+fn loss_view(loss: PersistentLoss, idle: Map<time.Date, List<MeterDay>>) -> LossView {
+  latest = loss.days.first() else panic("a persistent loss has a day")
+  earliest = loss.days.last() else panic("a persistent loss has a day")
+
+  // A district has no balance to check its meter against, so someone has to go and look.
+  idle_meters = (idle.get(latest.date) else panic("a loss is on a day that was surveyed"))
+    .filter(meter => meter.from is :zone(zone) and loss.zones.has(zone))
+    .map(meter => copy meter.id)
+
+  LossView {
+    zones: loss.zones,
+    days_with_loss: loss.day_count(),
+    first_day: earliest.date,
+    last_day: latest.date,
+    unexplained_liters: loss.liters(),
+    idle_meters,
+  }
+}
