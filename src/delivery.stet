@@ -18,6 +18,11 @@ pub data Trip {
 
 // A load leaves its origin on the day that it's loaded, and arrives on the day that it's delivered.
 pub fn Trip.transfer_on(self, day: time.Date) -> Transfer? {
+  // A load comes from a source only if it was loaded at one, and then only on that one day.
+  claim (result?.from is some(:source(_)))
+    == (@from is :source(_) and day == calendar.day_of(@loaded_at))
+  claim if result is some(transfer) { transfer.liters == @liters }
+
   leaves = calendar.day_of(@loaded_at) == day
   arrives = calendar.day_of(@delivered_at) == day
   if not leaves and not arrives { return none }

@@ -8,6 +8,10 @@ pub type Tenths = Decimal(1)
 pub data Supply { district: District, piped: Int, trucked: Int, is_complete: Bool }
 
 pub fn supply(survey: Survey, district: District) -> Supply {
+  claim result.is_complete == not survey.meters.any(
+    meter => meter.to == :district(district.id) and meter.flow is :failed(_)
+  )
+
   place = Place.district(district.id)
   meters = survey.meters.filter(meter => meter.to == place)
   Supply {
@@ -35,6 +39,13 @@ pub fn Supply.percent_of(self, camp_supply: Int?) -> Tenths? {
 pub type Standing = met | below | unknown
 
 pub fn Supply.standing(self) -> Standing {
+  // The figure that's shown agrees with the standing, and a failed meter never makes a district
+  // short.
+  claim (result is :met)
+    == (@piped + @trucked >= @district.population * @district.target_liters_per_person)
+  claim (result is :met) == (@liters_per_person().units >= @district.target_liters_per_person * 10)
+  claim if result is not :met { (result is :below) == @is_complete }
+
   if @liters() >= @district.population * @district.target_liters_per_person { return :met }
 
   if @is_complete { :below } else { :unknown }

@@ -3,38 +3,47 @@ import graph
 import ./network { Id, Place }
 
 // Areas are numbered from 0 up to `count`, and a merge leaves one number unused.
-pub type Grouping { pub readonly count: Size, numbers: Map<Id, Size> }
+pub type Grouping { pub readonly count: Size, positions: Map<Id, Size>, numbers: List<Size> }
 
 // Two places with a pipe between them whose flow isn't known.
 pub data Link { from: Id, to: Id }
 
 // Links to places that aren't zones merge nothing.
 pub fn merge(zones: [Id], links: [Link]) -> Grouping {
-  tested claim every link in links {
+  claim every link in links {
     if zones.has(link.from) and zones.has(link.to) {
-      result.area_of(link.from) == result.area_of(link.to)
+      result.find(link.from) == result.find(link.to)
     }
   }
 
   var positions = Map<Id, Size>()
-  for at, zone in zones { positions[zone] = at }
+  for at, zone in zones {
+    invariant every done in zones[..at] { positions.has(done) }
+    invariant every _, position in positions { position < at }
+
+    positions[zone] = at
+  }
 
   var sets = graph.UnionFind()
-  for link in links {
+  for at, link in links {
+    invariant every done in links[..at] {
+      if positions.get(done.from) is some(a) and positions.get(done.to) is some(b) {
+        sets.smallest_in_set(a) == sets.smallest_in_set(b)
+      }
+    }
+
     if positions.get(link.from) is some(from) and positions.get(link.to) is some(to) {
       _ = sets.union(from, to)
     }
   }
 
-  roots = sets.labels(zones.size)
-  var numbers = Map<Id, Size>()
-  for zone, at in positions { numbers[zone] = roots[at] }
-
-  Grouping { count: zones.size, numbers }
+  Grouping { count: zones.size, positions, numbers: sets.labels(zones.size) }
 }
 
+pub fn Grouping.find(self, zone: Id) -> Size? { @numbers.get(try @positions.get(zone)) }
+
 pub fn Grouping.area_of(self, zone: Id) -> Size {
-  @numbers.get(zone) else panic("a day's meters, tanks and trips name only that day's zones")
+  @find(zone) else panic("a day's meters, tanks and trips name only that day's zones")
 }
 
 // Returns none for a place that isn't a zone.

@@ -1,5 +1,7 @@
 // One day's bookkeeping, in whole liters.
+import time
 import ./alignment { Storage }
+import ./delivery { Trip }
 import ./grouping { Grouping }
 import ./network { Id, Liters, Place }
 
@@ -16,8 +18,40 @@ pub data Balance { inflow: Int = 0, outflow: Int = 0, storage_change: Int = 0 }
 // This is positive if water went missing, and negative if more left than can be accounted for.
 pub fn Balance.unexplained(self) -> Int { @inflow - @outflow - @storage_change }
 
+// What a transfer adds to the water in all zones together.
+spec fn Transfer.gain(self) -> Int {
+  (if @to is :zone(_) { @liters } else { 0 }) - (if @from is :zone(_) { @liters } else { 0 })
+}
+
+spec fn is_in(place: Place, areas: Grouping, area: Int) -> Bool {
+  place is :zone(id) and areas.find(id) is some(found) and found == area
+}
+
+spec fn Transfer.into(self, areas: Grouping, area: Int) -> Int {
+  if is_in(@to, areas, area) and not is_in(@from, areas, area) { @liters } else { 0 }
+}
+
+spec fn Transfer.out_of(self, areas: Grouping, area: Int) -> Int {
+  if is_in(@from, areas, area) and not is_in(@to, areas, area) { @liters } else { 0 }
+}
+
+spec fn Stock.change_in(self, areas: Grouping, area: Int) -> Int {
+  if areas.find(@zone) is some(found) and found == area { @change() } else { 0 }
+}
+
 // Returns the balance of each area, by its number. Water that stays inside an area isn't counted.
 pub fn balances(areas: Grouping, transfers: [Transfer], stocks: [Stock]) -> List<Balance> {
+  // An area's flows are the water that crossed its edge, and its storage is its own tanks'.
+  claim every area, account in result {
+    account.inflow == transfers.sum(each => each.into(areas, area))
+      and account.outflow == transfers.sum(each => each.out_of(areas, area))
+      and account.storage_change == stocks.sum(each => each.change_in(areas, area))
+  }
+
+  // However the zones are merged, the bookkeeping makes and loses no water.
+  claim result.sum(each => each.inflow - each.outflow) == transfers.sum(each => each.gain())
+  claim result.sum(each => each.storage_change) == stocks.sum(each => each.change())
+
   var accounts = List.filled(areas.count, Balance {})
   for transfer in transfers {
     (giver, receiver) = (areas.area_around(transfer.from), areas.area_around(transfer.to))
@@ -48,6 +82,10 @@ pub fn Totals.unexplained(self) -> Int {
 }
 
 pub fn totals(transfers: [Transfer], stocks: [Stock]) -> Totals {
+  // Only water from a source is supply.
+  claim result.supply
+    == transfers.filter(each => each.from is :source(_)).sum(each => Int(each.liters))
+
   loaded = liters_where(transfers, transfer => transfer.to is :road)
   unloaded = liters_where(transfers, transfer => transfer.from is :road)
   Totals {
@@ -61,4 +99,16 @@ pub fn totals(transfers: [Transfer], stocks: [Stock]) -> Totals {
 
 inline fn liters_where(transfers: [Transfer], is_counted: pure fn(Transfer) -> Bool) -> Int {
   transfers.sum(transfer => if is_counted(transfer) { Int(transfer.liters) } else { 0 })
+}
+
+// Adding a trip from a zone leaves every day's supply as it was.
+pub proof fn trucking_adds_no_supply(
+  others: [Transfer],
+  all: [Transfer],
+  trip: Trip,
+  day: time.Date,
+) {
+  require trip.from is :zone(_)
+  require trip.transfer_on(day) is some(load) and all == others + [load]
+  claim totals(all, []).supply == totals(others, []).supply
 }

@@ -17,6 +17,10 @@ fn BalancedDay.touching(self, zones: [Id]) -> List<Area> {
 
 pub data LossDay { date: time.Date, area: Area }
 
+spec fn LossDay.is_loss_within(self, zones: [Id]) -> Bool {
+  @area.verdict is :loss and every zone in @area.zones { zones.has(zone) }
+}
+
 // The days are latest first. One may come twice, if two parts of the area each lost water.
 pub data PersistentLoss { zones: List<Id>, days: List<LossDay> }
 
@@ -27,6 +31,11 @@ pub fn PersistentLoss.liters(self) -> Int { @days.sum(day => day.area.balance.un
 // Takes the days latest first. Smaller areas are tried first, and a larger one only gets the losses
 // that they didn't, so no liter is reported twice.
 pub fn find(history: [BalancedDay], min_days: Int) -> List<PersistentLoss> {
+  // Each loss that's put on some zones was measured on those zones or fewer.
+  claim every loss in result {
+    every day in loss.days { day.is_loss_within(loss.zones) }
+  }
+
   var found = List<PersistentLoss>(), reported = Set<(time.Date, List<Id>)>()
   for zones in candidates(history) {
     days = current_run(history, zones).filter(day => not reported.has((day.date, day.area.zones)))
@@ -54,6 +63,8 @@ fn candidates(history: [BalancedDay]) -> List<List<Id>> {
 
 // The losses that lay wholly within these zones, since the last day that cleared them.
 fn current_run(history: [BalancedDay], zones: [Id]) -> List<LossDay> {
+  claim every day in result { day.is_loss_within(zones) }
+
   inside = Set.of(zones)
   var run = List<LossDay>()
   for day in history {

@@ -103,6 +103,13 @@ fn balance_report(date: time.Date, measured: Survey) -> BalanceReport {
 }
 
 fn camp_view(measured: Survey) -> CampView {
+  claim result.supply_liters
+    == result.to_districts_liters
+      + result.to_outlets_liters
+      + result.on_trucks_change_liters
+      + result.storage_change_liters
+      + result.unexplained_liters
+
   totals = ledger.totals(measured.transfers(), measured.stocks())
   CampView {
     supply_liters: totals.supply,
@@ -116,6 +123,9 @@ fn camp_view(measured: Survey) -> CampView {
 }
 
 fn area_view(area: Area) -> AreaView {
+  claim result.inflow_liters
+    == result.outflow_liters + result.storage_change_liters + result.unexplained_liters
+
   AreaView {
     zones: area.zones,
     inflow_liters: area.balance.inflow,
