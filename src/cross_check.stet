@@ -12,7 +12,10 @@ pub fn apply(take survey: Survey) -> Survey {
     suspects = find_suspects(survey)
     if suspects.is_empty() { return survey }
 
-    for (position, why) in suspects { survey.meters[position].flow = :failed(why) }
+    // Stuck meters go first, since the surplus that one makes would contradict sound meters too.
+    stuck = suspects.filter(((_, why)) => why is :possibly_stuck)
+    failed = if stuck.is_empty() { suspects } else { stuck }
+    for (position, why) in failed { survey.meters[position].flow = :failed(why) }
   }
 }
 

@@ -91,3 +91,13 @@ test "stuck meters between zones never make a loss where nothing leaks" (
   balanced = areas.balance(apply(survey_of(movements, [0; 5], are_stuck: true)))
   expect balanced.all(area => area.verdict is not :loss)
 }
+
+test "a stuck meter casts no doubt on the next one, so a leak beyond that is still placed" {
+  movements = [
+    Movement { from: 0, to: 1, liters: 900, carrier: :broken_meter },
+    Movement { from: 1, to: 2, liters: 500, carrier: :working_meter },
+  ]
+
+  expect summary(apply(survey_of(movements, [0, 0, 70, 0, 0], are_stuck: true)))
+    == "0+1 balanced 0, 2 loss 70, 3 balanced 0, 4 balanced 0"
+}
