@@ -22,6 +22,11 @@ fn show_losses(_: Reader, request: Request, period: Period) -> LossReport {
 
 fn loss_report(state: State, date: time.Date, day_count: DayCount) -> LossReport {
   latest = required_survey(state, date)
+  min_days = latest.network.loss_rule.days
+  if day_count < min_days {
+    fail refusals.invalid("days", "must be at least the {min_days} that a loss takes to persist")
+  }
+
   var history = List<BalancedDay>(), idle = Map<time.Date, List<MeterDay>>()
   for age in 0..day_count {
     day = calendar.plus_days(date, -age)
@@ -30,7 +35,7 @@ fn loss_report(state: State, date: time.Date, day_count: DayCount) -> LossReport
     idle[day] = measured.meters.filter(meter => meter.flow is :known(0))
   }
 
-  views = losses.find(history, latest.network.loss_rule.days).map(loss => loss_view(loss, idle))
+  views = losses.find(history, min_days).map(loss => loss_view(loss, idle))
 
   // Without these, a camp whose meters had all failed would seem to have no losses.
   unjudged = areas.balance(latest).filter(area => area.verdict is :unknown)

@@ -177,6 +177,7 @@ test "a leak is reported from its third day until it's mended" {
 
     expect loss_views("date=2027-02-23")[0].days_with_loss == 4
     expect loss_views("date=2027-02-23&days=3")[0].days_with_loss == 3
+    expect engineer().get("/losses?date=2027-02-23&days=2").text_at("field") == "days"
     expect loss_views("date=2027-02-24").is_empty()
   })
 }
