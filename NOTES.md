@@ -7,6 +7,7 @@ SPEC.md is a brief. These were decided without the owner, who may want them othe
 - **What is the target?** Each district has its own. It's 35 liters per person per day unless the engineers give another.
 - **What is a persistent loss?** More than 10% of an area's water and more than 500 liters, on 3 days with no sound day between them. Engineers can set all three numbers.
 - **Does a day that couldn't be measured end a run of bad days?** No, and it doesn't add to the run either. Otherwise a broken meter would clear an alarm.
+- **Is a district's meter believed when it posts the same total all day?** Yes, since doubting it would hide a district that was cut off. If it's really stuck, the district seems dry and its zone leaky until an engineer reports the fault. The loss report names such meters.
 - **When does a day begin?** At midnight in UTC+3, which Jordan has kept all year since 2022.
 - **Who may do what?** Engineers may do everything, and issue the keys. Coordinators read, drivers post deliveries, and a sensor posts its own readings.
 
@@ -14,7 +15,28 @@ SPEC.md is a brief. These were decided without the owner, who may want them othe
 1. In every zone, inflow equals outflow plus storage change plus unexplained difference, in whole liters. Zones that are merged share one such balance.
 2. Water trucked between zones is never counted as new supply.
 3. A loss is never pinned on an area smaller than the working meters can distinguish.
-4. A missing reading is never taken for zero: it can't make a zone look leaky or a district look short.
+4. A missing meter or tank reading is never taken for zero: it can't make a zone look leaky or a district look short.
 5. A district that got too little is never shown as having had enough.
 6. A reading or a delivery that was accepted isn't lost, and one that's sent twice counts once.
 7. Nobody reads or changes more than their key allows.
+
+## Other rules
+- Reports cover only days that have ended. A late reading, a fault, a voided delivery or a backdated network changes the reports of past days.
+- A value at midnight is interpolated between the readings on each side, and rounded down. Both days use the same value.
+- A total that falls, as at a reset or a rollover, or rises too fast, fails the meter on each day that uses either of the two readings.
+- A meter between zones is `possibly_stuck` if it counted nothing and the area beyond it has a surplus or is unknown. It's `contradicted` if one side has a loss, and the other has a surplus or a difference that cancels the loss.
+- A pipe with no meter is described as a meter that never posts.
+- An area's water, for the loss rule, is its inflow plus any fall in its storage.
+- A day ends a run of losses if the area was balanced or in surplus. If it was merged into a larger one, that has to have nothing missing at all.
+- No liter is in two persistent losses. The smallest area that has enough days gets it.
+- Runs of days follow ids, so a zone or district whose borders change should get a new id.
+- Only posted deliveries count. A load that nobody posts looks like a loss where it was filled, and a shortage where it went.
+- Hours of supply are the time for which any meter into the district was rising. Trucks add none. They're left out if a total rose between readings more than 75 minutes apart.
+- A district's share is of that day's new water, so shares can add up to over 100% while tanks are drawn down.
+- A shortfall is counted back for 366 days at most, and then has `may_be_longer`.
+- A batch of readings is saved whole or not at all. A time before 2000, or over 10 minutes ahead, is refused.
+- Tickets are unique across the camp. A void ticket stays used, so a corrected delivery needs a new one.
+- A place can't be removed, or change its kind, for a day on which a delivery that isn't void used it.
+- A key lasts until it's revoked, even if the engineer who issued it leaves.
+- Ids have 1 to 64 lower-case letters, digits, - or _. Places share one set of ids, and meters and tanks another.
+- A network has at most 200 places of each kind, 1,000 meters and 500 tanks. A batch has at most 5,000 readings, a sensor 3,000 a day, and the camp 5,000 deliveries a day, of up to 100,000 liters each.
