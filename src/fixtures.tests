@@ -3,7 +3,7 @@ import json
 import time
 import ./alignment { Storage }
 import ./areas
-import ./network { Liters, Network }
+import ./network { District, Liters, Meter, Network }
 import ./series { Reading }
 import ./survey { MeterDay, Survey, TankDay }
 
@@ -33,6 +33,20 @@ pub const small_camp_json = `
   `
 
 pub fn small_camp() -> Network { json.decode<Network>(small_camp_json) }
+
+//   well --bore--> station --trunk--> east --taps--> d1, which needs 70,000 liters a day
+pub fn line_camp() -> Network {
+  Network {
+    sources: ["well"],
+    zones: ["station", "east"],
+    districts: [District { id: "d1", population: 2000 }],
+    meters: [
+      Meter { id: "bore", from: "well", to: "station" },
+      Meter { id: "trunk", from: "station", to: "east" },
+      Meter { id: "taps", from: "east", to: "d1" },
+    ],
+  }
+}
 
 // Takes the liters that bore, trunk, taps-1 and taps-2 counted, with none for a silent one.
 pub fn small_survey(counts: [Liters?]) -> Survey {

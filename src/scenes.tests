@@ -4,6 +4,7 @@ import json
 import server/scenarios { TestClient, as_user }
 import ./fixtures { moment, small_camp_json }
 import ./main as program
+import ./network { Network }
 
 pub fn engineer() -> TestClient {
   as_user("lina").with_header("authorization", "Bearer [REDACTED]")
@@ -16,22 +17,39 @@ pub fn key_holder(holder: Str) -> TestClient {
   as_user(reply.text_at("name")).with_login(reply, token_at: "key")
 }
 
-// Runs a scene on a server that has had the small camp's network since 2027-02-01.
-pub fn with_small_camp(scene: fn()) {
+fn with_network(first_day: Str, network_json: Str, scene: fn()) {
   scenarios.run(program.main, settings: ["ENGINEER_TOKENS=lina:[REDACTED]"], () => {
-    expect engineer().put("/networks/2027-02-01", small_camp_json).status() == 204
+    expect engineer().put("/networks/{first_day}", network_json).status() == 204
     scene()
   })
 }
 
-// Posts a reading for each hour of some days, from the start of 2027-02-20.
-fn post_hourly(path: Str, field: Str, day_count: Int, value_at: fn(Int) -> Int) {
-  readings = List.filled_by(day_count * 24 + 1, hour => {
-    at = moment("2027-02-20T00:00") + 1h * hour
-    json.object().put("at", at).put(field, value_at(hour)).finish()
+// Runs a scene on a server that has had the small camp's network since 2027-02-01.
+pub fn with_small_camp(scene: fn()) { with_network("2027-02-01", small_camp_json, scene) }
+
+// Runs a scene on a server that has had this network since 2026-03-01.
+pub fn since_march(network: Network, scene: fn()) {
+  with_network("2026-03-01", json.encode(network), scene)
+}
+
+// Posts readings that were taken at even intervals.
+pub fn post_evenly(path: Str, field: Str, first: Str, interval: Duration, values: [Int]) {
+  readings = List.filled_by(values.size, at => {
+    json.object().put("at", moment(first) + interval * at).put(field, values[at]).finish()
   })
 
   expect engineer().post(path, `{"readings":[` + readings.join(",") + "]}").status() == 200
+}
+
+// Reads a meter once a day from 2026-03-01. Takes what it counted between each two readings.
+pub fn post_march(meter: Str, counts: [Int], read_at: Str = "00:00") {
+  totals = List.filled_by(counts.size + 1, days => counts[..days].sum())
+  post_evenly("/meters/{meter}/readings", "total_liters", "2026-03-01T{read_at}", 24h, totals)
+}
+
+// Posts a reading for each hour of some days, from the start of 2027-02-20.
+fn post_hourly(path: Str, field: Str, day_count: Int, value_at: fn(Int) -> Int) {
+  post_evenly(path, field, "2027-02-20T00:00", 1h, List.filled_by(day_count * 24 + 1, value_at))
 }
 
 // Each day's water passes in its first four hours.

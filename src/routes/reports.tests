@@ -1,6 +1,8 @@
 import server/scenarios
-import /src/fixtures { small_camp_json }
-import /src/scenes { area_summary, engineer, post_days, post_daily_flows, with_small_camp }
+import /src/fixtures { line_camp, small_camp_json }
+import /src/scenes {
+  area_summary, engineer, post_days, post_daily_flows, post_march, since_march, with_small_camp,
+}
 
 with scenarios
 
@@ -151,6 +153,22 @@ test "a shortfall of over a year says that it was cut off" {
       view = district_views(day)[0]
       expect (view.consecutive_days_below_target, view.may_be_longer) == expected
     }
+  })
+}
+
+test "a meter that's swapped for one with a higher total doesn't end a shortfall" {
+  since_march(line_camp(), () => {
+    for meter in ["bore", "trunk"] { post_march(meter, [60_000; 4]) }
+    post_march("taps", [60_000, 60_000, 9_060_000, 60_000])
+
+    third = district_views("2026-03-03")[0]
+    expect third.standing == :unknown
+    expect third.piped_liters == 9_060_000 and third.is_complete
+    expect (third.consecutive_days_below_target, third.days_unknown) == (2, 1)
+
+    fourth = district_views("2026-03-04")[0]
+    expect fourth.standing == :below
+    expect (fourth.consecutive_days_below_target, fourth.days_unknown) == (3, 1)
   })
 }
 
