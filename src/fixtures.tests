@@ -3,8 +3,10 @@ import json
 import time
 import ./alignment { Storage }
 import ./areas
-import ./network { District, Liters, Meter, Network }
+import ./calendar
+import ./network { District, Id, Liters, Meter, Network, SensorKind }
 import ./series { Reading }
+import ./state { State }
 import ./survey { MeterDay, Survey, TankDay }
 
 pub fn date(text: Str) -> time.Date { time.Date.parse(text) else panic("not a date") }
@@ -80,4 +82,13 @@ pub fn summary(survey: Survey) -> Text {
 // Each pair is a count of minutes from the start of 2027-02-10, and a value.
 pub fn readings_of(pairs: [(Int, Int)]) -> List<Reading> {
   pairs.map(((minutes, value)) => Reading { at: moment("2027-02-10T00:00") + 1m * minutes, value })
+}
+
+pub fn put_readings(edit state: State, kind: SensorKind, id: Id, readings: [Reading]) {
+  for reading in readings {
+    day = calendar.day_of(reading.at)
+    var series = state.series(kind, id, day)
+    _ = series.add(reading)
+    state.put_series(kind, id, day, series)
+  }
 }

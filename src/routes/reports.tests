@@ -1,5 +1,6 @@
 import server/scenarios
-import /src/fixtures { line_camp, small_camp_json }
+import /src/fixtures { line_camp, put_readings, readings_of, small_camp_json }
+import /src/network { LossRule, Meter, Network }
 import /src/scenes {
   area_summary, engineer, post_days, post_daily_flows, post_march, since_march, with_small_camp,
 }
@@ -170,6 +171,73 @@ test "a meter that's swapped for one with a higher total doesn't end a shortfall
     expect fourth.standing == :below
     expect (fourth.consecutive_days_below_target, fourth.days_unknown) == (3, 1)
   })
+}
+
+// The next test makes up what really reached each district, and how much more its meters counted.
+type ZoneNumber = Int where 0 <= it < 3
+type DistrictNumber = Int where 0 <= it < 2
+type Need = Int where 1 <= it <= 300
+data Tap { zone: ZoneNumber, district: DistrictNumber, liters: u8, overcount: u8 }
+type Taps = List<Tap> where it.size <= 8
+
+// The zones are in a row. Nothing leaks, and no difference is tolerated. No water flows on
+// 2027-02-10, and the taps run on the 11th.
+fn camp_with(taps: [Tap], needs: [Need; 2], silent_inlet: ZoneNumber?) -> State {
+  var counts = List<(Meter, Int)>()
+  for zone in 0..3 {
+    from = if zone == 0 { "well" } else { "zone-{zone - 1}" }
+    passed = taps.filter(tap => tap.zone >= zone).sum(tap => Int(tap.liters))
+    counts.push((Meter { id: "inlet-{zone}", from, to: "zone-{zone}" }, passed))
+  }
+
+  for at, tap in taps {
+    meter = Meter { id: "tap-{at}", from: "zone-{tap.zone}", to: "district-{tap.district}" }
+    counts.push((meter, Int(tap.liters) + tap.overcount))
+  }
+
+  var state = State()
+  state.networks.put(fixtures.date("2027-02-10"), Network {
+    sources: ["well"],
+    zones: ["zone-0", "zone-1", "zone-2"],
+    districts: List.filled_by(2, at => {
+      District { id: "district-{at}", population: needs[at], target_liters_per_person: 1 }
+    }),
+    meters: counts.map(((meter, _)) => copy meter),
+    loss_rule: LossRule { percent: 0, liters: 0 },
+  })
+
+  for (meter, liters) in counts {
+    // The first inlet always posts, since no area is judged if a meter on its edge has failed.
+    if silent_inlet is some(zone) and zone > 0 and meter.id == "inlet-{zone}" { continue }
+
+    put_readings(edit state, :meter, meter.id, readings_of([(0, 0), (1440, 0), (2880, liters)]))
+  }
+
+  state
+}
+
+test "meters that count too much never make a short district look well supplied" (
+  taps: Taps,
+  needs: [Need; 2],
+  silent_inlet: ZoneNumber?,
+) {
+  report = district_report(camp_with(taps, needs, silent_inlet), fixtures.date("2027-02-11"))
+  for number, need in needs {
+    view =
+      report.districts.first_where(each => each.id == "district-{number}") else panic("no view")
+    own = taps.filter(tap => tap.district == number)
+    received = own.sum(tap => Int(tap.liters))
+    if received < need {
+      expect view.standing is not :met
+      expect view.consecutive_days_below_target + view.days_unknown == 2
+    }
+
+    // Nor is it called short unless its own meters say so, or doubted by more than was overcounted.
+    expect (view.standing is :below) == (received + own.sum(tap => Int(tap.overcount)) < need)
+    if view.piped_liters - taps.sum(tap => Int(tap.overcount)) >= need {
+      expect view.standing is :met
+    }
+  }
 }
 
 fn loss_views(query: Str) -> List<LossView> {
