@@ -16,9 +16,10 @@ SPEC.md is a brief. These were decided without the owner, who may want them othe
 2. Water trucked between zones is never counted as new supply.
 3. A loss is never pinned on an area smaller than the working meters can distinguish.
 4. A missing meter or tank reading is never taken for zero: it can't make a zone look leaky or a district look short.
-5. A district that got too little is never shown as having had enough.
+5. A district that got too little is never shown as having had enough. README.md says which overcounts the readings can't show.
 6. A reading or a delivery that was accepted isn't lost, and one that's sent twice counts once.
 7. Nobody reads or changes more than their key allows.
+8. A district is never shown as having had enough on the strength of liters that its area's surplus puts in doubt.
 
 ## Other rules
 - Reports cover only days that have ended. A late reading, a fault, a voided delivery or a backdated network changes the reports of past days.

@@ -1,13 +1,17 @@
 // What each district received, and how that compares with its target.
+import ./areas { Area }
 import ./network { District, Place }
-import ./survey { Survey }
+import ./survey { MeterDay, Survey }
 
 pub type Tenths = Decimal(1)
 
 // If one of the district's meters failed, it isn't complete, and the district got at least this.
-pub data Supply { district: District, piped: Int, trucked: Int, is_complete: Bool }
+// The doubtful liters are among the piped ones: they were counted, but may never have flowed.
+pub data Supply { district: District, piped: Int, trucked: Int, doubtful: Int, is_complete: Bool }
+  where doubtful >= 0
 
-pub fn supply(survey: Survey, district: District) -> Supply {
+// `balanced` is the balance of the same survey.
+pub fn supply(survey: Survey, balanced: [Area], district: District) -> Supply {
   claim result.is_complete == not survey.meters.any(
     meter => meter.to == :district(district.id) and meter.flow is :failed(_)
   )
@@ -16,16 +20,33 @@ pub fn supply(survey: Survey, district: District) -> Supply {
   meters = survey.meters.filter(meter => meter.to == place)
   Supply {
     district,
-    piped: meters.filter_map(meter => meter.flow.value()).sum(liters => Int(liters)),
+    piped: counted(meters),
     trucked: survey.trucked.filter(load => load.to == place).sum(load => Int(load.liters)),
+    doubtful: balanced.sum(area => put_in_doubt(area, meters)),
     is_complete: meters.all(meter => meter.flow is :known(_)),
   }
+}
+
+fn counted(meters: [MeterDay]) -> Int {
+  meters.filter_map(meter => meter.flow.value()).sum(liters => Int(liters))
+}
+
+// Takes one district's meters. The readings can't say which meter made an area's surplus, so each
+// district that the area feeds may have been credited with all of it.
+fn put_in_doubt(area: Area, meters: [MeterDay]) -> Int {
+  if area.verdict is not :surplus { return 0 }
+
+  from_area = meters.filter(meter => meter.from is :zone(zone) and area.zones.has(zone))
+  min(-area.balance.unexplained(), counted(from_area))
 }
 
 pub fn Supply.liters(self) -> Int { @piped + @trucked }
 
 // This rounds down, so that a district that's just short doesn't seem to have reached its target.
 pub fn Supply.liters_per_person(self) -> Tenths {
+  claim (result.units >= @district.target_liters_per_person * 10)
+    == (@piped + @trucked >= @district.population * @district.target_liters_per_person)
+
   Tenths.units((@liters() * 10).floor_div(@district.population))
 }
 
@@ -39,16 +60,21 @@ pub fn Supply.percent_of(self, camp_supply: Int?) -> Tenths? {
 pub type Standing = met | below | unknown
 
 pub fn Supply.standing(self) -> Standing {
-  // The figure that's shown agrees with the standing, and a failed meter never makes a district
-  // short.
-  claim (result is :met)
-    == (@piped + @trucked >= @district.population * @district.target_liters_per_person)
-  claim (result is :met) == (@liters_per_person().units >= @district.target_liters_per_person * 10)
-  claim if result is not :met { (result is :below) == @is_complete }
+  // Doubtful liters never help a district to meet its target. Neither they nor a failed meter ever
+  // make it short.
+  spec needed = @district.population * @district.target_liters_per_person
+  claim (result is :met) == (@piped + @trucked - @doubtful >= needed)
+  claim (result is :below) == (@is_complete and @piped + @trucked < needed)
 
-  if @liters() >= @district.population * @district.target_liters_per_person { return :met }
+  // The figure that's shown never contradicts the standing.
+  spec seems_enough = @liters_per_person().units >= @district.target_liters_per_person * 10
+  claim if result is :met { seems_enough }
+  claim if result is :below { not seems_enough }
 
-  if @is_complete { :below } else { :unknown }
+  target = @district.population * @district.target_liters_per_person
+  if @liters() - @doubtful >= target { return :met }
+
+  if @is_complete and @liters() < target { :below } else { :unknown }
 }
 
 // The days since a district last met its target, from the first on which it's known not to have.

@@ -8,6 +8,7 @@ data DistrictView {
   population: Int,
   piped_liters: Int,
   trucked_liters: Int,
+  doubtful_liters: Int,
   is_complete: Bool,
   percent_of_supply: Tenths?,
   liters_per_person: Tenths,
@@ -28,18 +29,20 @@ fn show_districts(_: Reader, request: Request, wanted: OnDay) -> DistrictReport 
 
 fn district_report(state: State, date: time.Date) -> DistrictReport {
   measured = required_survey(state, date)
+  balanced = areas.balance(measured)
   camp_supply = measured.known_supply()
   histories = standings_until_met(state, measured.network.districts, date)
 
   var views = List<DistrictView>()
   for at, district in measured.network.districts {
-    supply = districts.supply(measured, district)
+    supply = districts.supply(measured, balanced, district)
     shortfall = districts.shortfall(histories[at])
     views.push(DistrictView {
       id: district.id,
       population: district.population,
       piped_liters: supply.piped,
       trucked_liters: supply.trucked,
+      doubtful_liters: supply.doubtful,
       is_complete: supply.is_complete,
       percent_of_supply: supply.percent_of(camp_supply),
       liters_per_person: supply.liters_per_person(),
@@ -69,10 +72,11 @@ fn standings_until_met(
     if unfinished.is_empty() { break }
 
     measured = gather.survey_on(state, calendar.plus_days(last_day, -age)) else break
+    balanced = areas.balance(measured)
     for at in replace(edit unfinished, []) {
       district =
         measured.network.districts.first_where(each => each.id == wanted[at].id) else continue
-      standing = districts.supply(measured, district).standing()
+      standing = districts.supply(measured, balanced, district).standing()
       histories[at].push(standing)
       if standing is not :met { unfinished.push(at) }
     }

@@ -7,15 +7,15 @@ import /src/scenes {
 
 with scenarios
 
-// Posts a delivery at noon on 2027-02-20.
-fn truck(ticket: Str, from: Str, to: Str, liters: Int) {
+// Posts a delivery at noon.
+fn truck(ticket: Str, from: Str, to: Str, liters: Int, day: Str = "2027-02-20") {
   body = json.object()
     .put("ticket", ticket)
     .put("truck", "blue")
     .put("from", from)
     .put("to", to)
     .put("liters", liters)
-    .put("delivered_at", "2027-02-20T12:00:00+03:00")
+    .put("delivered_at", "{day}T12:00:00+03:00")
   expect engineer().post("/deliveries", body.finish()).status() == 201
 }
 
@@ -111,6 +111,7 @@ test "the district that has been short for longest comes first" {
       population: 2000,
       piped_liters: 60_000,
       trucked_liters: 0,
+      doubtful_liters: 0,
       is_complete: true,
       percent_of_supply: 60.0,
       liters_per_person: 30.0,
@@ -163,13 +164,83 @@ test "a meter that's swapped for one with a higher total doesn't end a shortfall
     post_march("taps", [60_000, 60_000, 9_060_000, 60_000])
 
     third = district_views("2026-03-03")[0]
-    expect third.standing == :unknown
+    expect third.standing == :unknown and third.doubtful_liters == 9_000_000
     expect third.piped_liters == 9_060_000 and third.is_complete
     expect (third.consecutive_days_below_target, third.days_unknown) == (2, 1)
 
     fourth = district_views("2026-03-04")[0]
-    expect fourth.standing == :below
+    expect fourth.standing == :below and fourth.doubtful_liters == 0
     expect (fourth.consecutive_days_below_target, fourth.days_unknown) == (3, 1)
+  })
+}
+
+// Takes what the line camp's meters counted on 2026-03-01.
+fn post_first_day(bore: Int, trunk: Int, taps: Int) {
+  for (meter, liters) in [("bore", bore), ("trunk", trunk), ("taps", taps)] {
+    post_march(meter, [liters])
+  }
+}
+
+// Each district's standing and doubtful liters on that day.
+fn doubts() -> Text {
+  district_views("2026-03-01")
+    .sorted_by(view => copy view.id)
+    .map(view => "{view.id} {view.standing.name} {view.doubtful_liters}")
+    .join(", ")
+}
+
+test "a district meets its target only once trucks make up for its doubtful liters" {
+  since_march(line_camp(), () => {
+    post_first_day(60_000, 60_000, 80_000)
+    expect doubts() == "d1 unknown 20000"
+    expect district_views("2026-03-01")[0].liters_per_person == 40.0
+
+    truck("nearly", "well", "d1", 9_999, day: "2026-03-01")
+    expect doubts() == "d1 unknown 20000"
+    truck("enough", "well", "d1", 1, day: "2026-03-01")
+    expect doubts() == "d1 met 20000"
+  })
+}
+
+test "trucked liters aren't doubtful, even from a zone with a surplus" {
+  since_march(line_camp(), () => {
+    post_first_day(0, 0, 1_000)
+    truck("from-east", "east", "d1", 70_000, day: "2026-03-01")
+    expect doubts() == "d1 met 1000"
+  })
+}
+
+test "an overcount within the loss rule's tolerance raises no doubt" {
+  since_march(line_camp(), () => {
+    post_first_day(66_000, 66_000, 72_000)
+    expect area_summary("2026-03-01") == "station balanced 0, east balanced -6000"
+    expect doubts() == "d1 met 0"
+  })
+}
+
+test "a district that's short even with its doubtful liters is below its target" {
+  since_march(line_camp(), () => {
+    post_first_day(40_000, 40_000, 60_000)
+    expect doubts() == "d1 below 20000"
+  })
+}
+
+test "a surplus further upstream raises no doubt" {
+  since_march(line_camp(), () => {
+    post_first_day(0, 80_000, 80_000)
+    expect area_summary("2026-03-01") == "station surplus -80000, east balanced 0"
+    expect doubts() == "d1 met 0"
+  })
+}
+
+test "a surplus is held against each district that its area feeds" {
+  var camp = line_camp()
+  camp.districts.push(District { id: "d2", population: 100 })
+  camp.meters.push(Meter { id: "taps-2", from: "east", to: "d2" })
+  since_march(camp, () => {
+    post_first_day(85_000, 85_000, 100_000)
+    post_march("taps-2", [5_000])
+    expect doubts() == "d1 met 20000, d2 unknown 5000"
   })
 }
 
