@@ -1,5 +1,7 @@
 import server/scenarios
-import /src/scenes { area_summary, engineer, post_days, with_small_camp }
+import /src/fixtures { line_camp }
+import /src/network { Network }
+import /src/scenes { area_summary, engineer, post_days, post_march, since_march, with_small_camp }
 
 with scenarios
 
@@ -36,5 +38,52 @@ test "a fault needs a known sensor, and days that are in order" {
     expect engineer().put("/faults/other/2027-02-21", `{}`).status() == 404
     expect engineer().put("/faults/trunk/2027-02-21", `{"last_day":"2027-02-20"}`).status() == 400
     expect engineer().delete("/faults/trunk/2027-02-21").status() == 404
+  })
+}
+
+fn camp_read_by_hand() -> Network {
+  var camp = line_camp()
+  for edit meter in camp.meters { meter.max_gap_minutes = 1_500 }
+  camp
+}
+
+fn report_fault(sensor: Str, first_day: Int, last_day: Int) {
+  body = json.object().put("last_day", "2026-03-0{last_day}").finish()
+  expect engineer().put("/faults/{sensor}/2026-03-0{first_day}", body).status() == 204
+}
+
+// One meter or tank in the balance of a day in March, as JSON.
+fn sensor_on(day: Int, path: Str) -> Text {
+  engineer().get("/balance?date=2026-03-0{day}").json_at(path)
+}
+
+// The district's standing on a day in March, and its days below target.
+fn standing_on(day: Int) -> (Text, Int) {
+  reply = engineer().get("/districts?date=2026-03-0{day}")
+  (reply.text_at("districts.0.standing"), reply.int_at("districts.0.consecutive_days_below_target"))
+}
+
+test "a stuck meter's readings don't spoil the days next to its fault, until that's withdrawn" {
+  since_march(camp_read_by_hand(), () => {
+    for meter in ["bore", "trunk"] { post_march(meter, [80_000; 7], read_at: "12:00") }
+    post_march("taps", [80_000, 80_000, 0, 0, 80_000, 80_000, 80_000], read_at: "12:00")
+    report_fault("taps", 4, 5)
+
+    for day in 3..=6 {
+      expect area_summary("2026-03-0{day}") == "station balanced 0, east unknown 80000"
+      expect sensor_on(day, "meters.2") == `{"id":"taps","failure":"reported_faulty"}`
+      expect standing_on(day) == ("unknown", 0)
+    }
+
+    for day in [2, 7] {
+      expect sensor_on(day, "meters.2") == `{"id":"taps","liters":80000}`
+      expect standing_on(day) == ("met", 0)
+    }
+
+    expect engineer().get("/faults").json_at("faults")
+      == `[{"sensor":"taps","first_day":"2026-03-04","last_day":"2026-03-05","note":""}]`
+
+    expect engineer().delete("/faults/taps/2026-03-04").status() == 204
+    expect sensor_on(3, "meters.2") == `{"id":"taps","liters":40000}`
   })
 }
