@@ -1,0 +1,125 @@
+// These tests draw when a meter and a tank were read, and for which days they're reported faulty.
+// Time is in quarters of a day from the start of 2027-02-10, so many readings are at a midnight.
+import ./fixtures { date, line_camp, put_readings, readings_of }
+import ./network { Mark }
+import ./state { Fault }
+
+const day_count = 8
+
+// A gap of nine quarters is too long, and a rise of 9 in one quarter is too fast.
+type Quarters = Int where 1 <= it <= 9
+type Rise = Int where -1 <= it <= 9
+data Step { quarters: Quarters, rise: Rise }
+type Steps = List<Step> where 4 <= it.size <= 12
+
+type DayNumber = Int where 0 <= it < day_count
+type ExtraDays = Int where 0 <= it <= 2
+data Report { first: DayNumber, extra_days: ExtraDays? }
+type Reports = List<Report> where 1 <= it.size <= 2
+
+data Taken { quarter: Int, value: Int }
+
+fn take_readings(steps: [Step]) -> List<Taken> {
+  var taken = List<Taken>(), quarter = -4, value = 12_000
+  for step in steps {
+    quarter += step.quarters
+    value += step.rise * 1_000
+    taken.push(Taken { quarter, value })
+  }
+
+  taken
+}
+
+fn covers(reports: [Report], day: Int) -> Bool {
+  reports.any(report => {
+    day >= report.first and (report.extra_days.map(extra => day <= report.first + extra) else true)
+  })
+}
+
+fn Taken.is_suspect(self, reports: [Report]) -> Bool { covers(reports, @quarter.floor_div(4)) }
+
+fn day_numbered(number: Int) -> time.Date { calendar.plus_days(date("2027-02-10"), number) }
+
+// The meter `taps` and the tank `tower` get the same readings, and the same faults.
+fn camp_with(taken: [Taken], reports: [Report]) -> State {
+  var camp = line_camp()
+  camp.meters[2].max_gap_minutes = 2_880
+  camp.meters[2].max_liters_per_hour = 1_400
+  calibration = [Mark { level_mm: 0, liters: 0 }, Mark { level_mm: 50_500, liters: 50_500 }]
+  camp.tanks = [Tank { id: "tower", zone: "east", calibration, max_gap_minutes: 2_880 }]
+
+  var state = State()
+  state.networks.put(day_numbered(0), camp)
+  readings = readings_of(taken.map(each => (each.quarter * 360, each.value)))
+  for (kind, id) in [(SensorKind.meter, "taps"), (SensorKind.tank, "tower")] {
+    put_readings(edit state, kind, id, readings)
+    for report in reports {
+      last_day = report.extra_days.map(extra => day_numbered(report.first + extra))
+      state.faults.put((id, day_numbered(report.first)), Fault { last_day, note: "" })
+    }
+  }
+
+  state
+}
+
+// A second report from the same day replaces the first.
+fn in_force(reports: [Report]) -> List<Report> {
+  Map.of(reports, report => (report.first, report)).values()
+}
+
+fn measured_on(state: State, day: Int) -> (MeterDay, TankDay) {
+  survey = survey_on(state, day_numbered(day)) else panic("no network")
+  (survey.meters[2], survey.tanks[0])
+}
+
+test "a wrong reading from a day that's reported faulty changes no flow or storage" (
+  steps: Steps,
+  drawn: Reports,
+) {
+  (taken, reports) = (take_readings(steps), in_force(drawn))
+  sound = camp_with(taken, [])
+  for day in 0..day_count {
+    // A reading that's taken just as the day starts or ends is believed, and is left right.
+    misread = taken.map(each => {
+      is_wrong =
+        each.is_suspect(reports) and each.quarter != day * 4 and each.quarter != day * 4 + 4
+      Taken { ..each, value: each.value + if is_wrong { 400 } else { 0 } }
+    })
+
+    (meter, tank) = measured_on(camp_with(misread, reports), day)
+    (true_meter, true_tank) = measured_on(sound, day)
+    if meter.flow is :known(_) { expect meter.flow == true_meter.flow }
+    if tank.storage is :known(_) { expect tank.storage == true_tank.storage }
+  }
+}
+
+// Whether no reading was taken at a day's first midnight, and the nearest on either side is
+// suspect.
+fn starts_in_doubt(taken: [Taken], reports: [Report], day: Int) -> Bool {
+  if taken.any(each => each.quarter == day * 4) { return false }
+
+  before = taken.last_where(each => each.quarter < day * 4)
+  after = taken.first_where(each => each.quarter > day * 4)
+  (before?.is_suspect(reports) else false) or (after?.is_suspect(reports) else false)
+}
+
+test "a fault fails its own days and those that lean on its readings, and changes no others" (
+  steps: Steps,
+  drawn: Reports,
+) {
+  (taken, reports) = (take_readings(steps), in_force(drawn))
+  (unreported, reported) = (camp_with(taken, []), camp_with(taken, reports))
+  for day in 0..day_count {
+    leans = starts_in_doubt(taken, reports, day) or starts_in_doubt(taken, reports, day + 1)
+    var (meter, tank) = measured_on(unreported, day)
+    if covers(reports, day) or (leans and meter.flow is :known(_)) {
+      meter.flow = :failed(:reported_faulty)
+    }
+
+    if covers(reports, day) or (leans and tank.storage is :known(_)) {
+      tank.storage = :failed(:reported_faulty)
+    }
+
+    expect measured_on(reported, day) == (meter, tank)
+  }
+}
