@@ -20,10 +20,14 @@ SPEC.md is a brief. These were decided without the owner, who may want them othe
 6. A reading or a delivery that was accepted isn't lost, and one that's sent twice counts once.
 7. Nobody reads or changes more than their key allows.
 8. A district is never shown as having had enough on the strength of liters that its area's surplus puts in doubt.
+9. No day's flow or storage is interpolated from a reading taken on a day for which that sensor is reported faulty.
 
 ## Other rules
 - Reports cover only days that have ended. A late reading, a fault, a voided delivery or a backdated network changes the reports of past days.
 - A value at midnight is interpolated between the readings on each side, and rounded down. Both days use the same value.
+- A reading at midnight is taken on the day that it starts. If that day is reported faulty, the reading still gives that midnight's value, but no other midnight is interpolated from it.
+- On a fault's own days, the sensor is `reported_faulty` even if it's also silent or wrong in another way.
+- Faults are listed as they were entered, without the days next to them that they reach. Withdrawing one restores all those days.
 - A total that falls, as at a reset or a rollover, or rises too fast, fails the meter on each day that uses either of the two readings.
 - A meter between zones is `possibly_stuck` if it counted nothing and the area beyond it has a surplus or is unknown. It's `contradicted` if one side has a loss, and the other has a surplus or a difference that cancels the loss.
 - A pipe with no meter is described as a meter that never posts.

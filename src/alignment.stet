@@ -44,6 +44,22 @@ fn bracket(readings: [Reading], moment: Moment, max_gap_minutes: GapMinutes) -> 
   (after - 1, after)
 }
 
+// Returns the readings that the values at the day's two midnights are interpolated from. A midnight
+// with a reading of its own needs none.
+pub fn interpolated_from(
+  readings: [Reading],
+  day: time.Date,
+  max_gap_minutes: GapMinutes,
+) -> List<Reading> {
+  var used = List<Reading>()
+  for midnight in [calendar.start_of(day), calendar.end_of(day)] {
+    (before, after) = bracket(readings, midnight, max_gap_minutes)
+    if before != after { used.extend([readings[before], readings[after]]) }
+  }
+
+  used
+}
+
 // A running total loses nothing in a gap, so only the readings around each midnight are needed.
 pub fn metered_liters(meter: Meter, readings: [Reading], day: time.Date) -> Liters {
   (start, end) = (calendar.start_of(day), calendar.end_of(day))

@@ -3,7 +3,7 @@ import time
 import ./alignment { Failure }
 import ./calendar
 import ./cross_check
-import ./network { Id, Meter, Place, SensorKind, Tank }
+import ./network { GapMinutes, Id, Meter, Place, SensorKind, Tank }
 import ./series { Reading }
 import ./state { State }
 import ./survey { Measured, MeterDay, Survey, TankDay }
@@ -22,8 +22,10 @@ pub fn survey_on(state: State, day: time.Date) -> Survey? {
 }
 
 fn read_meter(state: State, meter: Meter, places: Map<Id, Place>, day: time.Date) -> MeterDay {
-  flow =
-    measure(state, :meter, meter.id, day, totals => alignment.metered_liters(meter, totals, day))
+  flow = measure(state, :meter, meter.id, meter.max_gap_minutes, day, totals => {
+    alignment.metered_liters(meter, totals, day)
+  })
+
   MeterDay {
     id: meter.id,
     from: places.get(meter.from) else panic("a saved network has no flaw"),
@@ -33,7 +35,10 @@ fn read_meter(state: State, meter: Meter, places: Map<Id, Place>, day: time.Date
 }
 
 fn read_tank(state: State, tank: Tank, day: time.Date) -> TankDay {
-  storage = measure(state, :tank, tank.id, day, levels => alignment.storage(tank, levels, day))
+  storage = measure(state, :tank, tank.id, tank.max_gap_minutes, day, levels => {
+    alignment.storage(tank, levels, day)
+  })
+
   TankDay { id: tank.id, zone: tank.zone, storage }
 }
 
@@ -41,13 +46,26 @@ fn measure<T: Owned>(
   state: State,
   kind: SensorKind,
   id: Id,
+  max_gap_minutes: GapMinutes,
   day: time.Date,
   align: fn([Reading]) -> T fails Failure,
 ) -> Measured<T> {
   if state.is_faulty(id, day) { return :failed(:reported_faulty) }
 
   readings = readings_around(state, kind, id, day)
-  :known(align(readings) catch why { return :failed(why) })
+  value = align(readings) catch why { return :failed(why) }
+
+  // This comes after aligning, so that a sensor that fails by its own readings keeps that reason.
+  used = alignment.interpolated_from(readings, day, max_gap_minutes) catch why {
+    return :failed(why)
+  }
+
+  for reading in used {
+    taken_on = calendar.day_of(reading.at)
+    if taken_on != day and state.is_faulty(id, taken_on) { return :failed(:reported_faulty) }
+  }
+
+  :known(value)
 }
 
 // Returns the day's readings and two more on each side, which is all that alignment looks at. No

@@ -123,3 +123,25 @@ test "a fault fails its own days and those that lean on its readings, and change
     expect measured_on(reported, day) == (meter, tank)
   }
 }
+
+// The meter's and the tank's failures on day 2. Takes each reading's quarter and value.
+fn failures(pairs: [(Int, Int)], faulty_day: DayNumber) -> (Failure?, Failure?) {
+  taken = pairs.map(((quarter, value)) => Taken { quarter, value })
+  (meter, tank) = measured_on(camp_with(taken, [Report { first: faulty_day, extra_days: 0 }]), 2)
+  (meter.flow.failure(), tank.storage.failure())
+}
+
+test "a fault goes by the day on which a reading was taken, however far off that is" {
+  expect failures([(2, 0), (9, 0), (12, 0)], faulty_day: 0) == (:reported_faulty, :reported_faulty)
+  expect failures([(2, 0), (9, 0), (12, 0)], faulty_day: 1) == (none, none)
+  expect failures([(8, 0), (11, 0), (17, 0)], faulty_day: 4) == (:reported_faulty, :reported_faulty)
+
+  // This midnight reading belongs to day 3, and day 2's start is interpolated from it.
+  expect failures([(6, 0), (12, 0)], faulty_day: 3) == (:reported_faulty, :reported_faulty)
+}
+
+test "a sensor that fails by its own readings keeps that reason next to a fault" {
+  expect failures([(7, 0), (9, 0)], faulty_day: 1) == (:silent, :silent)
+  expect failures([(7, 5), (9, 5), (12, 0)], faulty_day: 1) == (:ran_backward, :reported_faulty)
+  expect failures([(7, 0), (9, 0), (12, 60_000)], faulty_day: 1) == (:too_fast, :out_of_range)
+}

@@ -1,7 +1,9 @@
 import server/scenarios
 import /src/fixtures { line_camp }
-import /src/network { Network }
-import /src/scenes { area_summary, engineer, post_days, post_march, since_march, with_small_camp }
+import /src/network { Mark, Network, Tank }
+import /src/scenes {
+  area_summary, engineer, post_days, post_evenly, post_march, since_march, with_small_camp,
+}
 
 with scenarios
 
@@ -85,5 +87,42 @@ test "a stuck meter's readings don't spoil the days next to its fault, until tha
 
     expect engineer().delete("/faults/taps/2026-03-04").status() == 204
     expect sensor_on(3, "meters.2") == `{"id":"taps","liters":40000}`
+  })
+}
+
+test "a tank and a meter between zones fail on the days next to their faults too" {
+  var camp = camp_read_by_hand()
+  calibration = [Mark { level_mm: 0, liters: 0 }, Mark { level_mm: 4_000, liters: 200_000 }]
+  camp.tanks = [Tank { id: "tower", zone: "east", calibration, max_gap_minutes: 1_500 }]
+  since_march(camp, () => {
+    for meter in camp.meters { post_march(meter.id, [80_000; 7], read_at: "12:00") }
+    post_evenly("/tanks/tower/readings", "level_mm", "2026-03-01T12:00", 24h, [1_000; 8])
+    for sensor in ["tower", "trunk"] { report_fault(sensor, 4, 4) }
+
+    for day in 3..=5 {
+      expect sensor_on(day, "meters.1") == `{"id":"trunk","failure":"reported_faulty"}`
+      expect sensor_on(day, "tanks.0") == `{"id":"tower","failure":"reported_faulty"}`
+      expect area_summary("2026-03-0{day}") == "station+east unknown 0"
+    }
+
+    for day in [2, 6] {
+      expect area_summary("2026-03-0{day}") == "station balanced 0, east balanced 0"
+    }
+  })
+}
+
+test "a reading exactly at midnight still serves the sound day on either side of a fault" {
+  since_march(line_camp(), () => {
+    for meter in ["bore", "trunk", "taps"] { post_march(meter, [80_000; 7]) }
+    report_fault("taps", 4, 5)
+
+    for day in 1..=7 {
+      expect sensor_on(day, "meters.2")
+        == if day is 4 | 5 {
+          `{"id":"taps","failure":"reported_faulty"}`
+        } else {
+          `{"id":"taps","liters":80000}`
+        }
+    }
   })
 }
