@@ -1,15 +1,7 @@
 # Notes
 
 ## Open questions
-SPEC.md is a brief. These were decided without the owner, who may want them otherwise.
-
-- **Is a district a zone?** No. A zone is a stretch of pipes and tanks with meters around it. A district is where people live, and what passes its meter, or is trucked to it, has reached them. So a leak beyond a district's meter isn't seen.
-- **What is the target?** Each district has its own. It's 35 liters per person per day unless the engineers give another.
-- **What is a persistent loss?** More than 10% of an area's water and more than 500 liters, on 3 days with no sound day between them. Engineers can set all three numbers.
-- **Does a day that couldn't be measured end a run of bad days?** No, and it doesn't add to the run either. Otherwise a broken meter would clear an alarm.
-- **Is a district's meter believed when it posts the same total all day?** Yes, since doubting it would hide a district that was cut off. If it's really stuck, the district seems dry and its zone leaky until an engineer reports the fault. The loss report names such meters.
-- **When does a day begin?** At midnight in UTC+3, which Jordan has kept all year since 2022.
-- **Who may do what?** Engineers may do everything, and issue the keys. Coordinators read, drivers post deliveries, and a sensor posts its own readings.
+None.
 
 ## Rules that must always hold
 1. In every zone, inflow equals outflow plus storage change plus unexplained difference, in whole liters. Zones that are merged share one such balance.
@@ -23,6 +15,16 @@ SPEC.md is a brief. These were decided without the owner, who may want them othe
 9. No day's flow or storage is interpolated from a reading taken on a day for which that sensor is reported faulty.
 
 ## Other rules
+The owner has decided these:
+- A district isn't a zone. A zone is a stretch of pipes and tanks with meters around it. A district is where people live, and what passes its meter, or is trucked to it, has reached them. So a leak beyond a district's meter isn't seen.
+- Each district has its own target. It's 35 liters per person per day unless the engineers give another.
+- A persistent loss is more than 10% of an area's water and more than 500 liters, on 3 days with no sound day between them. Engineers can set all three numbers.
+- A day that's `unknown` doesn't end a run of bad days, and doesn't add to it either. Otherwise a broken meter would clear an alarm.
+- A district's meter is believed when it posts the same total all day, since doubting it would hide a district that was cut off. If it's really stuck, the district seems dry and its zone leaky until an engineer reports the fault. The loss report names such meters.
+- A day begins at midnight in UTC+3, which Jordan has kept all year since 2022.
+- Engineers may do everything, and issue the keys. Coordinators read, drivers post deliveries, and a sensor posts its own readings.
+
+The rest:
 - Reports cover only days that have ended. A late reading, a fault, a voided delivery or a backdated network changes the reports of past days.
 - A value at midnight is interpolated between the readings on each side, and rounded down. Both days use the same value.
 - A reading at midnight is taken on the day that it starts. If that day is reported faulty, the reading still gives that midnight's value, but no other midnight is interpolated from it.
