@@ -5,7 +5,7 @@ import ./survey { MeterDay, Survey }
 
 pub type Tenths = Decimal(1)
 
-// If one of the district's meters failed, it isn't complete, and the district got at least this.
+// If one of the district's meters failed, it isn't complete, and leaves out what passed that one.
 // The doubtful liters are among the piped ones: they were counted, but may never have flowed.
 pub data Supply { district: District, piped: Int, trucked: Int, doubtful: Int, is_complete: Bool }
   where doubtful >= 0
