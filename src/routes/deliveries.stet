@@ -66,8 +66,9 @@ fn post(driver: Driver, request: Request, posted: Posted) -> Response {
       return http.json_of(200, view(posted.ticket, earlier))
     }
 
-    day = calendar.day_of(trip.delivered_at)
-    if state.deliveries.count_by(it => it.day, day) >= max_deliveries_per_day {
+    // The reports of both days read this delivery, so it needs room on both.
+    days = [calendar.day_of(trip.loaded_at), calendar.day_of(trip.delivered_at)]
+    if days.any(day => state.deliveries.count_by(it => it.day, day) >= max_deliveries_per_day) {
       fail error.conflict(
         "a day has at most {max_deliveries_per_day} deliveries",
         code: "too_many_deliveries",

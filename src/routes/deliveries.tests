@@ -1,6 +1,6 @@
 import tasks
 import server/scenarios { Reply }
-import /src/fixtures { small_camp_json }
+import /src/fixtures { moment, small_camp_json }
 import /src/scenes { engineer, key_holder, with_small_camp }
 
 with scenarios
@@ -88,5 +88,43 @@ test "a place can't be removed or change its kind on a day that a delivery used 
     expect engineer().delete("/deliveries/t-1").status() == 204
     expect engineer().delete("/networks/2027-02-11").status() == 204
     expect engineer().delete("/networks/2027-02-11").status() == 404
+  })
+}
+
+// Posts a load that's loaded and delivered at noon on these days of February.
+fn post_load(number: Int, loaded_on: Int, delivered_on: Int) -> Reply {
+  engineer().post("/deliveries", json.encode(Posted {
+    ticket: "t-{number}",
+    truck: "blue",
+    from: "well",
+    to: "east",
+    liters: 1,
+    loaded_at: moment("2027-02-{loaded_on}T12:00"),
+    delivered_at: moment("2027-02-{delivered_on}T12:00"),
+  }))
+}
+
+test "a day's 5,001st delivery is refused, whether it's loaded or delivered that day" {
+  set_time_limit(120s)
+  with_small_camp(() => {
+    expect post_load(1, 10, 11).status() == 201
+    expect post_load(2, 11, 12).status() == 201
+    for number in 3..5_000 { expect post_load(number, 11, 11).status() == 201 }
+
+    // Three drivers try for the last place at once.
+    statuses = tasks.map_index(3, at => post_load(5_000 + at, 11, 11).status())
+    expect statuses.sorted() == [201, 409, 409]
+
+    for (loaded_on, delivered_on) in [(11, 11), (10, 11), (11, 12)] {
+      reply = post_load(6_000, loaded_on, delivered_on)
+      expect reply.status() == 409
+      expect reply.text_at("error") == "too_many_deliveries"
+    }
+
+    // A full day still takes a repeat and a void, and a load that's only on the road.
+    expect post_load(3, 11, 11).status() == 200
+    expect engineer().delete("/deliveries/t-3").status() == 204
+    expect post_load(6_000, 11, 11).status() == 409
+    expect post_load(6_000, 10, 12).status() == 201
   })
 }
