@@ -10,9 +10,52 @@ pub type Verdict = balanced | loss | surplus | unknown
 
 pub data Area { zones: List<Id>, balance: Balance, verdict: Verdict }
 
-spec fn Area.holds(self, place: Place) -> Bool { place is :zone(id) and @zones.has(id) }
+// Whether these zones have a failed tank, or a failed meter to or from anything but a zone.
+pub spec fn is_unmeasured(survey: Survey, zones: [Id]) -> Bool {
+  survey.tanks.any(tank => tank.storage is :failed(_) and zones.has(tank.zone))
+    or survey.meters.any(meter => {
+      meter.flow is :failed(_)
+        and (meter.from.is_among(zones) or meter.to.is_among(zones))
+        and not (meter.from is :zone(_) and meter.to is :zone(_))
+    })
+}
+
+// A difference counts if it's more than both of the rule's limits. It's a loss if water went
+// missing, and a surplus if more left than there was.
+pub spec fn verdict_by(rule: LossRule, inflow: Int, outflow: Int, storage_change: Int) -> Verdict {
+  missing = inflow - outflow - storage_change
+  size = max(missing, -missing)
+  water = max(inflow, inflow - storage_change)
+  if size <= rule.liters or size * 100 <= water * rule.percent { return :balanced }
+
+  if missing > 0 { :loss } else { :surplus }
+}
 
 pub fn balance(survey: Survey) -> List<Area> {
+  // Each of the network's zones is in just one area, and the areas hold nothing else.
+  claim every zone in survey.network.zones { result.count(area => area.zones.has(zone)) == 1 }
+  claim every area in result {
+    area.zones.size > 0 and every zone in area.zones { survey.network.zones.has(zone) }
+  }
+
+  // An area has its own zones' balance.
+  claim every area in result {
+    area.balance.inflow == survey.inflow(area.zones)
+      and area.balance.outflow == survey.outflow(area.zones)
+      and area.balance.storage_change == survey.storage_change(area.zones)
+  }
+
+  // It's unknown just when that balance is incomplete, and is otherwise judged by it.
+  claim every area in result {
+    (area.verdict is :unknown) == is_unmeasured(survey, area.zones)
+  }
+
+  claim every area in result {
+    Balance { inflow, outflow, storage_change } = area.balance
+    area.verdict is :unknown
+      or area.verdict == verdict_by(survey.network.loss_rule, inflow, outflow, storage_change)
+  }
+
   // No area ends at a failed meter between two of the network's zones.
   claim every area in result {
     every meter in survey.meters {
@@ -29,7 +72,8 @@ pub fn balance(survey: Survey) -> List<Area> {
   // An area isn't judged if a failed meter joins it to anything but a zone, or its tank has failed.
   claim every area in result {
     every meter in survey.meters {
-      if meter.flow is :failed(_) and (area.holds(meter.from) or area.holds(meter.to)) {
+      if meter.flow is :failed(_)
+          and (meter.from.is_among(area.zones) or meter.to.is_among(area.zones)) {
         area.verdict is :unknown or (meter.from is :zone(_) and meter.to is :zone(_))
       }
     }
@@ -44,7 +88,8 @@ pub fn balance(survey: Survey) -> List<Area> {
   merged = merge_across_failures(survey)
   balances = ledger.balances(merged, survey.transfers(), survey.stocks())
   unmeasured = unmeasured_areas(survey, merged)
-  survey.network.zones.group_by(zone => merged.area_of(zone)).map((number, zones) => {
+  merged.members(survey.network.zones).map((number, zones) => {
+    proof ledger.by_zones(merged, number, zones, survey.transfers(), survey.stocks())
     account = balances[number]
     verdict: Verdict = if unmeasured.has(number) {
       :unknown
@@ -84,6 +129,13 @@ fn unmeasured_areas(survey: Survey, merged: Grouping) -> Set<Size> {
     if tank.storage is :failed(_) { merged.find(tank.zone) is some(area) and result.has(area) }
   }
 
+  claim every area in result {
+    survey.meters.any(meter => failed_edge(meter) is some(zone) and merged.find(zone) == some(area))
+      or survey.tanks.any(
+        tank => tank.storage is :failed(_) and merged.find(tank.zone) == some(area)
+      )
+  }
+
   var numbers = Set<Size>()
   for meter in survey.meters {
     if failed_edge(meter) is some(zone) { numbers.add(merged.area_of(zone)) }
@@ -106,13 +158,7 @@ fn failed_edge(meter: MeterDay) -> Id? {
 }
 
 fn judge(account: Balance, rule: LossRule) -> Verdict {
-  // A loss is water that went missing, by more than both of the rule's limits.
-  claim if account.inflow >= 0 {
-    (result is :loss)
-      == (account.unexplained() > rule.liters
-        and account.unexplained() * 100
-          > max(account.inflow, account.inflow - account.storage_change) * rule.percent)
-  }
+  claim result == verdict_by(rule, account.inflow, account.outflow, account.storage_change)
 
   allowed = tolerance(account, rule)
   if account.unexplained() > allowed { return :loss }

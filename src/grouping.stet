@@ -10,6 +10,7 @@ pub data Link { from: Id, to: Id }
 
 // Links to places that aren't zones merge nothing.
 pub fn merge(zones: [Id], links: [Link]) -> Grouping {
+  claim every zone: Id { (result.find(zone) is not none) == zones.has(zone) }
   claim every link in links {
     if zones.has(link.from) and zones.has(link.to) {
       result.find(link.from) == result.find(link.to)
@@ -41,6 +42,23 @@ pub fn merge(zones: [Id], links: [Link]) -> Grouping {
 }
 
 pub fn Grouping.find(self, zone: Id) -> Size? { @numbers.get(try @positions.get(zone)) }
+
+pub spec fn Grouping.is_made_of(self, area: Int, zones: [Id]) -> Bool {
+  every zone: Id {
+    zones.has(zone) == (@find(zone) is some(found) and found == area)
+  }
+}
+
+// Takes the zones that were merged, and returns those of each area by its number.
+pub fn Grouping.members(self, zones: [Id]) -> Map<Size, List<Id>> {
+  proved require every zone: Id { (@find(zone) is not none) == zones.has(zone) }
+  claim every area, members in result { members.size > 0 and @is_made_of(area, members) }
+  claim every zone in zones {
+    result.entry_list().count(entry => entry.value.has(zone)) == 1
+  }
+
+  zones.group_by(zone => @area_of(zone))
+}
 
 pub fn Grouping.area_of(self, zone: Id) -> Size {
   @find(zone) else panic("a day's meters, tanks and trips name only that day's zones")

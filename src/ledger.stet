@@ -23,6 +23,36 @@ spec fn Transfer.gain(self) -> Int {
   (if @to is :zone(_) { @liters } else { 0 }) - (if @from is :zone(_) { @liters } else { 0 })
 }
 
+pub spec fn enters(from: Place, to: Place, zones: [Id]) -> Bool {
+  to.is_among(zones) and not from.is_among(zones)
+}
+
+pub spec fn inflow(transfers: [Transfer], zones: [Id]) -> Int {
+  transfers.sum(each => if enters(each.from, each.to, zones) { each.liters } else { 0 })
+}
+
+pub spec fn outflow(transfers: [Transfer], zones: [Id]) -> Int {
+  transfers.sum(each => if enters(each.to, each.from, zones) { each.liters } else { 0 })
+}
+
+pub spec fn storage_change(stocks: [Stock], zones: [Id]) -> Int {
+  stocks.sum(each => if zones.has(each.zone) { each.change() } else { 0 })
+}
+
+// Restates what `balances` claims of an area's number in terms of that area's zones.
+pub proof fn by_zones(
+  areas: Grouping,
+  area: Int,
+  zones: [Id],
+  transfers: [Transfer],
+  stocks: [Stock],
+) {
+  require areas.is_made_of(area, zones)
+  claim transfers.sum(each => each.into(areas, area)) == inflow(transfers, zones)
+  claim transfers.sum(each => each.out_of(areas, area)) == outflow(transfers, zones)
+  claim stocks.sum(each => each.change_in(areas, area)) == storage_change(stocks, zones)
+}
+
 spec fn is_in(place: Place, areas: Grouping, area: Int) -> Bool {
   place is :zone(id) and areas.find(id) is some(found) and found == area
 }

@@ -28,6 +28,8 @@ pub fn Place.id(self) -> Str {
   }
 }
 
+pub spec fn Place.is_among(self, zones: [Id]) -> Bool { self is :zone(id) and zones.has(id) }
+
 pub fn Place.can_give(self) -> Bool { self is :source(_) | :zone(_) }
 
 pub fn Place.can_receive(self) -> Bool { self is :zone(_) | :district(_) | :outlet(_) }

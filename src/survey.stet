@@ -1,6 +1,6 @@
 // All that was measured on one day.
 import ./alignment { Failure, Storage }
-import ./ledger { Stock, Transfer }
+import ./ledger { Stock, Transfer, enters }
 import ./network { Id, Liters, Network, Place }
 
 pub type Measured<T> = known(T) | failed(Failure)
@@ -23,8 +23,40 @@ pub data Survey {
   trucked: List<Transfer>,
 }
 
+// The spec functions below say what the readings mean for any set of zones. They don't go through
+// `transfers`, `stocks` or the ledger's bookkeeping, since those are what they check.
+
+// A failed meter counts nothing, so a claim that uses this also has to say what that leaves
+// unknown.
+pub spec fn MeterDay.counted(self) -> Int {
+  if @flow is :known(liters) { liters } else { 0 }
+}
+
+pub spec fn TankDay.rise(self) -> Int {
+  if @storage is :known(storage) { storage.closing - storage.opening } else { 0 }
+}
+
+pub spec fn Survey.inflow(self, zones: [Id]) -> Int {
+  @meters.sum(meter => if enters(meter.from, meter.to, zones) { meter.counted() } else { 0 })
+    + @trucked.sum(load => if enters(load.from, load.to, zones) { load.liters } else { 0 })
+}
+
+pub spec fn Survey.outflow(self, zones: [Id]) -> Int {
+  @meters.sum(meter => if enters(meter.to, meter.from, zones) { meter.counted() } else { 0 })
+    + @trucked.sum(load => if enters(load.to, load.from, zones) { load.liters } else { 0 })
+}
+
+pub spec fn Survey.storage_change(self, zones: [Id]) -> Int {
+  @tanks.sum(tank => if zones.has(tank.zone) { tank.rise() } else { 0 })
+}
+
 // The water that's known to have moved.
 pub fn Survey.transfers(self) -> List<Transfer> {
+  claim every zones: List<Id> {
+    ledger.inflow(result, zones) == @inflow(zones)
+      and ledger.outflow(result, zones) == @outflow(zones)
+  }
+
   piped = @meters.filter_map(meter => {
     :known(liters) = meter.flow else return none
     Transfer { from: meter.from, to: meter.to, liters }
@@ -35,6 +67,10 @@ pub fn Survey.transfers(self) -> List<Transfer> {
 
 // The water that's known to have been stored.
 pub fn Survey.stocks(self) -> List<Stock> {
+  claim every zones: List<Id> {
+    ledger.storage_change(result, zones) == @storage_change(zones)
+  }
+
   @tanks.filter_map(tank => {
     :known(storage) = tank.storage else return none
     Stock { zone: tank.zone, storage }
