@@ -20,6 +20,15 @@ pub spec fn is_unmeasured(survey: Survey, zones: [Id]) -> Bool {
     })
 }
 
+// Whether every meter between one of these zones and any other works.
+spec fn is_told_apart(survey: Survey, side: [Id]) -> Bool {
+  every meter in survey.meters {
+    if meter.flow is :failed(_) and meter.from is :zone(from) and meter.to is :zone(to) {
+      side.has(from) == side.has(to)
+    }
+  }
+}
+
 // A difference counts if it's more than both of the rule's limits. It's a loss if water went
 // missing, and a surplus if more left than there was.
 pub spec fn verdict_by(rule: LossRule, inflow: Int, outflow: Int, storage_change: Int) -> Verdict {
@@ -65,6 +74,17 @@ pub fn balance(survey: Survey) -> List<Area> {
           and survey.network.zones.has(from)
           and survey.network.zones.has(to) {
         area.zones.has(from) == area.zones.has(to)
+      }
+    }
+  }
+
+  // Nor is more merged than that takes: no area crosses a line on which every meter works.
+  claim every side: List<Id> {
+    if is_told_apart(survey, side) {
+      every area in result {
+        every a in area.zones {
+          every b in area.zones { side.has(a) == side.has(b) }
+        }
       }
     }
   }

@@ -8,6 +8,10 @@ pub type Grouping { pub readonly count: Size, positions: Map<Id, Size>, numbers:
 // Two places with a pipe between them whose flow isn't known.
 pub data Link { from: Id, to: Id }
 
+spec fn is_cut_off(side: [Id], links: [Link]) -> Bool {
+  every link in links { side.has(link.from) == side.has(link.to) }
+}
+
 // Links to places that aren't zones merge nothing.
 pub fn merge(zones: [Id], links: [Link]) -> Grouping {
   claim every zone: Id { (result.find(zone) is not none) == zones.has(zone) }
@@ -17,10 +21,21 @@ pub fn merge(zones: [Id], links: [Link]) -> Grouping {
     }
   }
 
+  // Zones that no link joins to the rest share no area with the rest.
+  claim every side: List<Id> {
+    if is_cut_off(side, links) {
+      every a in zones {
+        every b in zones {
+          if result.find(a) == result.find(b) { side.has(a) == side.has(b) }
+        }
+      }
+    }
+  }
+
   var positions = Map<Id, Size>()
   for at, zone in zones {
     invariant every done in zones[..at] { positions.has(done) }
-    invariant every _, position in positions { position < at }
+    invariant every id, position in positions { position < at and zones[position] == id }
 
     positions[zone] = at
   }
@@ -30,6 +45,15 @@ pub fn merge(zones: [Id], links: [Link]) -> Grouping {
     invariant every done in links[..at] {
       if positions.get(done.from) is some(a) and positions.get(done.to) is some(b) {
         sets.smallest_in_set(a) == sets.smallest_in_set(b)
+      }
+    }
+
+    invariant every k in 0..zones.size { 0 <= sets.smallest_in_set(k) <= k }
+    invariant every side: List<Id> {
+      if is_cut_off(side, links) {
+        every k in 0..zones.size {
+          side.has(zones[k]) == side.has(zones[sets.smallest_in_set(k)])
+        }
       }
     }
 
