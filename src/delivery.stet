@@ -23,6 +23,14 @@ pub fn Trip.transfer_on(self, day: time.Date) -> Transfer? {
     == (@from is :source(_) and day == calendar.day_of(@loaded_at))
   claim if result is some(transfer) { transfer.liters == @liters }
 
+  // No other place gives or gets the load, and neither end does on any other day.
+  claim (result?.from == some(@from)) == (day == calendar.day_of(@loaded_at))
+  claim (result?.to == some(@to)) == (day == calendar.day_of(@delivered_at))
+  claim if result is some(transfer) {
+    (transfer.from == @from or transfer.from is :road)
+      and (transfer.to == @to or transfer.to is :road)
+  }
+
   leaves = calendar.day_of(@loaded_at) == day
   arrives = calendar.day_of(@delivered_at) == day
   if not leaves and not arrives { return none }

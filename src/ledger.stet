@@ -27,12 +27,16 @@ pub spec fn enters(from: Place, to: Place, zones: [Id]) -> Bool {
   to.is_among(zones) and not from.is_among(zones)
 }
 
+pub spec fn moved(transfers: [Transfer], is_route: fn(Place, Place) -> Bool) -> Int {
+  transfers.sum(each => if is_route(each.from, each.to) { each.liters } else { 0 })
+}
+
 pub spec fn inflow(transfers: [Transfer], zones: [Id]) -> Int {
-  transfers.sum(each => if enters(each.from, each.to, zones) { each.liters } else { 0 })
+  moved(transfers, (from, to) => enters(from, to, zones))
 }
 
 pub spec fn outflow(transfers: [Transfer], zones: [Id]) -> Int {
-  transfers.sum(each => if enters(each.to, each.from, zones) { each.liters } else { 0 })
+  moved(transfers, (from, to) => enters(to, from, zones))
 }
 
 pub spec fn storage_change(stocks: [Stock], zones: [Id]) -> Int {

@@ -36,14 +36,18 @@ pub spec fn TankDay.rise(self) -> Int {
   if @storage is :known(storage) { storage.closing - storage.opening } else { 0 }
 }
 
+// The liters that were counted or trucked on these routes, each from one place to another.
+pub spec fn Survey.moved(self, is_route: fn(Place, Place) -> Bool) -> Int {
+  @meters.sum(meter => if is_route(meter.from, meter.to) { meter.counted() } else { 0 })
+    + @trucked.sum(load => if is_route(load.from, load.to) { load.liters } else { 0 })
+}
+
 pub spec fn Survey.inflow(self, zones: [Id]) -> Int {
-  @meters.sum(meter => if enters(meter.from, meter.to, zones) { meter.counted() } else { 0 })
-    + @trucked.sum(load => if enters(load.from, load.to, zones) { load.liters } else { 0 })
+  @moved((from, to) => enters(from, to, zones))
 }
 
 pub spec fn Survey.outflow(self, zones: [Id]) -> Int {
-  @meters.sum(meter => if enters(meter.to, meter.from, zones) { meter.counted() } else { 0 })
-    + @trucked.sum(load => if enters(load.to, load.from, zones) { load.liters } else { 0 })
+  @moved((from, to) => enters(to, from, zones))
 }
 
 pub spec fn Survey.storage_change(self, zones: [Id]) -> Int {
@@ -56,6 +60,9 @@ pub fn Survey.transfers(self) -> List<Transfer> {
     ledger.inflow(result, zones) == @inflow(zones)
       and ledger.outflow(result, zones) == @outflow(zones)
   }
+
+  claim ledger.moved(result, (from, _) => from is :road) == @moved((from, _) => from is :road)
+  claim ledger.moved(result, (_, to) => to is :road) == @moved((_, to) => to is :road)
 
   piped = @meters.filter_map(meter => {
     :known(liters) = meter.flow else return none
@@ -71,6 +78,9 @@ pub fn Survey.stocks(self) -> List<Stock> {
     ledger.storage_change(result, zones) == @storage_change(zones)
   }
 
+  claim result.sum(stock => stock.storage.closing - stock.storage.opening)
+    == @tanks.sum(tank => tank.rise())
+
   @tanks.filter_map(tank => {
     :known(storage) = tank.storage else return none
     Stock { zone: tank.zone, storage }
@@ -85,6 +95,8 @@ pub fn Survey.covers_camp(self) -> Bool {
 
 // The camp's new water, or none if a meter from a source has failed.
 pub fn Survey.known_supply(self) -> Int? {
+  claim if result is some(supply) { supply == @moved((from, _) => from is :source(_)) }
+
   if @meters.any(meter => meter.from is :source(_) and meter.flow is :failed(_)) { return none }
 
   ledger.totals(@transfers(), []).supply

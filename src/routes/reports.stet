@@ -78,6 +78,22 @@ data AreaView {
   verdict: Verdict,
 }
 
+spec fn AreaView.is_true_to(self, measured: Survey) -> Bool {
+  (inflow, outflow) = (measured.inflow(@zones), measured.outflow(@zones))
+  change = measured.storage_change(@zones)
+  verdict: Verdict = if areas.is_unmeasured(measured, @zones) {
+    :unknown
+  } else {
+    areas.verdict_by(measured.network.loss_rule, inflow, outflow, change)
+  }
+
+  @inflow_liters == inflow
+    and @outflow_liters == outflow
+    and @storage_change_liters == change
+    and inflow == outflow + change + @unexplained_liters
+    and @verdict == verdict
+}
+
 data MeterView { id: Id, liters: Liters?, failure: Failure? }
 data TankView { id: Id, opening_liters: Liters?, closing_liters: Liters?, failure: Failure? }
 
@@ -87,6 +103,13 @@ fn show_balance(_: Reader, request: Request, wanted: OnDay) -> BalanceReport {
 }
 
 fn balance_report(date: time.Date, measured: Survey) -> BalanceReport {
+  // Each zone is shown in just one area, and each area with its own zones' figures and verdict.
+  claim every zone in measured.network.zones {
+    result.areas.count(view => view.zones.has(zone)) == 1
+  }
+
+  claim every view in result.areas { view.is_true_to(measured) }
+
   meters = measured.meters.map(meter => {
     MeterView { id: meter.id, liters: meter.flow.value(), failure: meter.flow.failure() }
   })
@@ -109,6 +132,14 @@ fn camp_view(measured: Survey) -> CampView {
       + result.on_trucks_change_liters
       + result.storage_change_liters
       + result.unexplained_liters
+
+  // Only water that left a source is supply, so a load from a zone never is.
+  claim result.supply_liters == measured.moved((from, _) => from is :source(_))
+  claim result.to_districts_liters == measured.moved((_, to) => to is :district(_))
+  claim result.to_outlets_liters == measured.moved((_, to) => to is :outlet(_))
+  claim result.on_trucks_change_liters
+    == measured.moved((_, to) => to is :road) - measured.moved((from, _) => from is :road)
+  claim result.storage_change_liters == measured.tanks.sum(tank => tank.rise())
 
   totals = ledger.totals(measured.transfers(), measured.stocks())
   CampView {
