@@ -42,10 +42,11 @@ pub spec fn verdict_by(rule: LossRule, inflow: Int, outflow: Int, storage_change
 
 pub fn balance(survey: Survey) -> List<Area> {
   // Each of the network's zones is in just one area, and the areas hold nothing else.
-  claim every zone in survey.network.zones { result.count(area => area.zones.has(zone)) == 1 }
-  claim every area in result {
-    area.zones.size > 0 and every zone in area.zones { survey.network.zones.has(zone) }
+  claim every zone: Id {
+    result.count(area => area.zones.has(zone)) == if survey.network.zones.has(zone) { 1 } else { 0 }
   }
+
+  claim every area in result { area.zones.size > 0 }
 
   // An area has its own zones' balance.
   claim every area in result {

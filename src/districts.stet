@@ -1,6 +1,6 @@
 // What each district received, and how that compares with its target.
 import ./areas { Area }
-import ./network { District, Place }
+import ./network { District, Id, Place }
 import ./survey { MeterDay, Survey }
 
 pub type Tenths = Decimal(1)
@@ -10,14 +10,41 @@ pub type Tenths = Decimal(1)
 pub data Supply { district: District, piped: Int, trucked: Int, doubtful: Int, is_complete: Bool }
   where doubtful >= 0
 
+pub spec fn piped_to(survey: Survey, id: Id) -> Int {
+  survey.meters.sum(meter => if meter.to == :district(id) { meter.counted() } else { 0 })
+}
+
+pub spec fn trucked_to(survey: Survey, id: Id) -> Int {
+  survey.trucked.sum(load => if load.to == :district(id) { load.liters } else { 0 })
+}
+
+spec fn fed_by(meter: MeterDay, area: Area, id: Id) -> Int {
+  if meter.from.is_among(area.zones) and meter.to == :district(id) { meter.counted() } else { 0 }
+}
+
+pub spec fn doubtful_from(survey: Survey, area: Area, id: Id) -> Int {
+  surplus = area.balance.outflow + area.balance.storage_change - area.balance.inflow
+  fed = survey.meters.sum(meter => fed_by(meter, area, id))
+  if area.verdict is :surplus { min(surplus, fed) } else { 0 }
+}
+
 // `balanced` is the balance of the same survey.
 pub fn supply(survey: Survey, balanced: [Area], district: District) -> Supply {
+  claim result.district == district
+  claim result.piped == piped_to(survey, district.id)
+  claim result.trucked == trucked_to(survey, district.id)
+  claim result.doubtful == balanced.sum(area => doubtful_from(survey, area, district.id))
   claim result.is_complete == not survey.meters.any(
     meter => meter.to == :district(district.id) and meter.flow is :failed(_)
   )
 
   place = Place.district(district.id)
   meters = survey.meters.filter(meter => meter.to == place)
+  prove every area in balanced {
+    meters.sum(meter => if meter.from.is_among(area.zones) { meter.counted() } else { 0 })
+      == survey.meters.sum(meter => fed_by(meter, area, district.id))
+  }
+
   Supply {
     district,
     piped: counted(meters),
@@ -27,13 +54,50 @@ pub fn supply(survey: Survey, balanced: [Area], district: District) -> Supply {
   }
 }
 
+// No liter is doubted twice and no trucked liter at all, so trucks can always meet a target.
+pub proof fn only_piped_liters_are_doubtful(survey: Survey, balanced: [Area], id: Id) {
+  require every zone: Id { balanced.count(area => area.zones.has(zone)) <= 1 }
+  claim balanced.sum(area => doubtful_from(survey, area, id)) <= piped_to(survey, id)
+
+  sum_by_rows_or_columns(
+    balanced,
+    survey.meters,
+    (area, meter) => fed_by(meter, area, id),
+    area => survey.meters.sum(meter => fed_by(meter, area, id)),
+    meter => balanced.sum(area => fed_by(meter, area, id)),
+  )
+  prove every meter in survey.meters {
+    balanced.sum(area => fed_by(meter, area, id))
+      <= if meter.to == :district(id) { meter.counted() } else { 0 }
+  } by {
+    feeds_once(meter, balanced, id)
+  }
+}
+
+proof fn feeds_once(meter: MeterDay, balanced: [Area], id: Id) {
+  require balanced.count(area => meter.from.is_among(area.zones)) <= 1
+  claim balanced.sum(area => fed_by(meter, area, id))
+    == if meter.to == :district(id)
+        and balanced.count(area => meter.from.is_among(area.zones)) == 1 {
+          meter.counted()
+        } else {
+          0
+        }
+}
+
 fn counted(meters: [MeterDay]) -> Int {
+  claim result == meters.sum(meter => meter.counted())
+
   meters.filter_map(meter => meter.flow.value()).sum(liters => Int(liters))
 }
 
 // Takes one district's meters. The readings can't say which meter made an area's surplus, so each
 // district that the area feeds may have been credited with all of it.
 fn put_in_doubt(area: Area, meters: [MeterDay]) -> Int {
+  spec surplus = area.balance.outflow + area.balance.storage_change - area.balance.inflow
+  spec fed = meters.sum(meter => if meter.from.is_among(area.zones) { meter.counted() } else { 0 })
+  claim result == if area.verdict is :surplus { min(surplus, fed) } else { 0 }
+
   if area.verdict is not :surplus { return 0 }
 
   from_area = meters.filter(meter => meter.from is :zone(zone) and area.zones.has(zone))

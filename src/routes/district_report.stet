@@ -20,6 +20,29 @@ data DistrictView {
   may_be_longer: Bool,
 }
 
+spec fn DistrictView.is_true_to(
+  self,
+  measured: Survey,
+  balanced: [Area],
+  district: District,
+) -> Bool {
+  id = district.id
+  has_failed_meter =
+    measured.meters.any(meter => meter.to == :district(id) and meter.flow is :failed(_))
+  liters = @piped_liters + @trucked_liters
+  needed = district.population * district.target_liters_per_person
+
+  @id == id
+    and @piped_liters == districts.piped_to(measured, id)
+    and @trucked_liters == districts.trucked_to(measured, id)
+    and @doubtful_liters == balanced.sum(area => districts.doubtful_from(measured, area, id))
+    and @doubtful_liters <= @piped_liters
+    and @is_complete == not has_failed_meter
+    and @liters_per_person.units == (liters * 10).floor_div(district.population)
+    and (@standing is :met) == (liters - @doubtful_liters >= needed)
+    and (@standing is :below) == (liters < needed and not has_failed_meter)
+}
+
 type Hours = Decimal(2)
 
 fn show_districts(_: Reader, request: Request, wanted: OnDay) -> DistrictReport {
@@ -28,14 +51,29 @@ fn show_districts(_: Reader, request: Request, wanted: OnDay) -> DistrictReport 
 }
 
 fn district_report(state: State, date: time.Date) -> DistrictReport {
-  measured = required_survey(state, date)
+  DistrictReport { date, districts: worst_first(state, required_survey(state, date), date) }
+}
+
+fn worst_first(state: State, measured: Survey, date: time.Date) -> List<DistrictView> {
+  // No district is left out, and each is shown with its own liters and the standing that they give.
+  claim result.size == measured.network.districts.size
+  claim every district in measured.network.districts {
+    result.any(view => view.is_true_to(measured, areas.balance(measured), district))
+  }
+
   balanced = areas.balance(measured)
   camp_supply = measured.known_supply()
   histories = standings_until_met(state, measured.network.districts, date)
 
   var views = List<DistrictView>()
   for at, district in measured.network.districts {
+    invariant views.size == at
+    invariant every done in 0..at {
+      views[done].is_true_to(measured, balanced, measured.network.districts[done])
+    }
+
     supply = districts.supply(measured, balanced, district)
+    proof districts.only_piped_liters_are_doubtful(measured, balanced, district.id)
     shortfall = districts.shortfall(histories[at])
     views.push(DistrictView {
       id: district.id,
@@ -56,7 +94,7 @@ fn district_report(state: State, date: time.Date) -> DistrictReport {
   }
 
   views.sort_by(view => (-view.consecutive_days_below_target, view.liters_per_person.units))
-  DistrictReport { date, districts: views }
+  views
 }
 
 // Returns each district's standings from `last_day` backward, as far as a day on which it met its
