@@ -144,8 +144,24 @@ pub fn Supply.standing(self) -> Standing {
 // The days since a district last met its target, from the first on which it's known not to have.
 pub data Shortfall { days_below: Int, days_unknown: Int }
 
+// Whether the district was short on this day, and hasn't met its target since.
+spec fn is_still_owed(standings: [Standing], age: Int) -> Bool {
+  0 <= age < standings.size
+    and standings[age] is :below
+    and every later in 0..age { standings[later] is not :met }
+}
+
 // Takes a district's standings, latest first.
 pub fn shortfall(standings: [Standing]) -> Shortfall {
+  // The run is the latest days as far as the earliest that's still owed. It's empty if none is.
+  claim every length in 0..=standings.size {
+    if (length == 0 or is_still_owed(standings, length - 1))
+        and every age in length..standings.size { not is_still_owed(standings, age) } {
+      result.days_below == standings[..length].count(standing => standing is :below)
+        and result.days_unknown == standings[..length].count(standing => standing is :unknown)
+    }
+  }
+
   since_met = standings[..standings.find(:met) else standings.size]
   earliest = since_met.find_last_where(standing => standing is :below) else 0
   Shortfall {

@@ -12,10 +12,16 @@ pub fn BalancedDay.new(date: time.Date, take balanced: List<Area>) -> BalancedDa
 
 // The areas that have any of these zones. A zone may not have existed on this day.
 fn BalancedDay.touching(self, zones: [Id]) -> List<Area> {
+  claim every area in result { @areas.has(area) }
+
   Set.of(zones.filter_map(zone => @positions.get(zone))).map(position => copy @areas[position])
 }
 
 pub data LossDay { date: time.Date, area: Area }
+
+spec fn LossDay.is_from(self, history: [BalancedDay]) -> Bool {
+  any day in history { day.date == @date and day.areas.has(@area) }
+}
 
 spec fn LossDay.is_loss_within(self, zones: [Id]) -> Bool {
   @area.verdict is :loss and every zone in @area.zones { zones.has(zone) }
@@ -33,20 +39,39 @@ pub fn PersistentLoss.liters(self) -> Int { @days.sum(day => day.area.balance.un
 pub fn find(history: [BalancedDay], min_days: Int) -> List<PersistentLoss> {
   // Each loss that's put on some zones was measured on those zones or fewer.
   claim every loss in result {
-    every day in loss.days { day.is_loss_within(loss.zones) }
+    every day in loss.days { day.is_from(history) and day.is_loss_within(loss.zones) }
+  }
+
+  // No day's loss is in two of them.
+  claim every at, loss in result {
+    every earlier in 0..at {
+      every day in loss.days { not result[earlier].days.has(day) }
+    }
   }
 
   var found = List<PersistentLoss>(), reported = Set<(time.Date, List<Id>)>()
   for zones in candidates(history) {
+    invariant every earlier in found { all_reported(earlier.days, reported) }
+
     days = current_run(history, zones).filter(day => not reported.has((day.date, day.area.zones)))
     loss = PersistentLoss { zones, days }
     if loss.day_count() < min_days { continue }
 
-    for day in loss.days { reported.add((day.date, day.area.zones)) }
+    for at, day in loss.days {
+      invariant every earlier in found { all_reported(earlier.days, reported) }
+      invariant all_reported(loss.days[..at], reported)
+
+      reported.add((day.date, day.area.zones))
+    }
+
     found.push(loss)
   }
 
   found
+}
+
+spec fn all_reported(days: [LossDay], reported: Set<(time.Date, List<Id>)>) -> Bool {
+  every day in days { reported.has((day.date, day.area.zones)) }
 }
 
 // The zones of each area that showed a loss on some day, smallest first.
@@ -63,15 +88,19 @@ fn candidates(history: [BalancedDay]) -> List<List<Id>> {
 
 // The losses that lay wholly within these zones, since the last day that cleared them.
 fn current_run(history: [BalancedDay], zones: [Id]) -> List<LossDay> {
-  claim every day in result { day.is_loss_within(zones) }
+  claim every day in result { day.is_from(history) and day.is_loss_within(zones) }
 
   inside = Set.of(zones)
   var run = List<LossDay>()
   for day in history {
+    invariant every kept in run { kept.is_from(history) and kept.is_loss_within(zones) }
+
     touching = day.touching(zones)
     if touching.all(area => clears(area, inside)) { break }
 
     for area in touching {
+      invariant every kept in run { kept.is_from(history) and kept.is_loss_within(zones) }
+
       if area.verdict is :loss and is_within(area, inside) {
         run.push(LossDay { date: day.date, area })
       }
