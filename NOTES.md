@@ -36,6 +36,7 @@ The rest:
 - An area's water, for the loss rule, is its inflow plus any fall in its storage.
 - A day ends a run of losses if the area was balanced or in surplus. If it was merged into a larger one, that has to have nothing missing at all.
 - No liter is in two persistent losses. The smallest area that has enough days gets it.
+- Several zones share a persistent loss only if they lost water as one area on some day of its run.
 - Runs of days follow ids, so a zone or district whose borders change should get a new id.
 - Only posted deliveries count. A load that nobody posts looks like a loss where it was filled, and a shortage where it went.
 - Hours of supply are the time for which any meter into the district was rising. Trucks add none. They're left out if a total rose between readings more than 75 minutes apart.

@@ -34,6 +34,12 @@ pub fn PersistentLoss.day_count(self) -> Int { Set.of(@days.map(day => day.date)
 
 pub fn PersistentLoss.liters(self) -> Int { @days.sum(day => day.area.balance.unexplained()) }
 
+// Zones that last shared a loss before this run began are no longer an area. Taking them for one
+// would let one's bad days revive a run that the other had ended.
+fn PersistentLoss.was_one_area(self) -> Bool {
+  @days.any(day => day.area.zones.size == @zones.size)
+}
+
 // Takes the days latest first. Smaller areas are tried first, and a larger one only gets the losses
 // that they didn't, so no liter is reported twice.
 pub fn find(history: [BalancedDay], min_days: Int) -> List<PersistentLoss> {
@@ -55,7 +61,7 @@ pub fn find(history: [BalancedDay], min_days: Int) -> List<PersistentLoss> {
 
     days = current_run(history, zones).filter(day => not reported.has((day.date, day.area.zones)))
     loss = PersistentLoss { zones, days }
-    if loss.day_count() < min_days { continue }
+    if loss.day_count() < min_days or not loss.was_one_area() { continue }
 
     for at, day in loss.days {
       invariant every earlier in found { all_reported(earlier.days, reported) }

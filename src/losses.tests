@@ -4,12 +4,13 @@ import ./fixtures { date }
 import ./ledger { Balance }
 
 // Each letter is a zone, and each word an area. It ends with ! for a loss of 100 liters, ~ for one
-// within the tolerance, = for none, or ? for unknown.
+// within the tolerance, = for none, - for a surplus, or ? for unknown.
 fn area_of(word: Str) -> Area {
   (verdict, inflow) = match word[word.size - 1] {
     '!' => (Verdict.loss, 100)
     '~' => (Verdict.balanced, 100)
     '=' => (Verdict.balanced, 0)
+    '-' => (Verdict.surplus, -100)
     else => (Verdict.unknown, 100)
   }
 
@@ -18,13 +19,15 @@ fn area_of(word: Str) -> Area {
 }
 
 // Takes the days latest first.
-fn persistent(days: [Str]) -> Text {
-  history = List.filled_by(days.size, age => {
+fn history_of(days: [Str]) -> List<BalancedDay> {
+  List.filled_by(days.size, age => {
     balanced = days[age].words().map(word => area_of(word))
     BalancedDay(calendar.plus_days(date("2027-02-28"), -age), balanced)
   })
+}
 
-  find(history, 3)
+fn persistent(days: [Str], min_days: Int = 3) -> Text {
+  find(history_of(days), min_days)
     .map(loss => "{loss.zones.join("")} {loss.day_count()} {loss.liters()}")
     .join(", ")
 }
@@ -56,4 +59,97 @@ test "no liter is reported twice, and no day is counted twice" {
 
 test "a zone that has left the network isn't reported" {
   expect persistent(["b=", "a! b=", "a! b=", "a! b="]) == ""
+}
+
+// The tests below draw how three zones were merged on each day, and what each area showed.
+const mergings: List<Text> = ["a b c", "ab c", "a cb", "ca b", "abc"]
+const marks = "!!!!?~=-"
+
+type Merging = Int where 0 <= it < 5
+type Mark = Int where 0 <= it < 8
+data DrawnDay { merging: Merging, shown: [Mark; 3] }
+type DrawnDays = List<DrawnDay> where it.size <= 10
+type MinDays = Int where 1 <= it <= 4
+
+fn spelled(drawn: [DrawnDay]) -> List<Text> {
+  drawn.map(day => {
+    groups = mergings[day.merging].words().list()
+    List.filled_by(groups.size, at => "{groups[at]}{Char(marks[day.shown[at]])}").join(" ")
+  })
+}
+
+fn letters(word: Str) -> List<u8> { word.bytes.filter(byte => byte.is_letter()).sorted() }
+
+// A plain version of a run, from NOTES.md. Returns the age and the zones of each loss in it.
+fn plain_run(days: [Str], zones: Str) -> List<(Int, List<u8>)> {
+  var run = List<(Int, List<u8>)>()
+  for age, day in days {
+    var is_sound = true
+    for word in day.words() {
+      if not letters(word).any(zone => zones.has(zone)) { continue }
+
+      is_inside = letters(word).all(zone => zones.has(zone))
+      if word.has('!') or word.has('?') or (word.has('~') and not is_inside) { is_sound = false }
+      if word.has('!') and is_inside { run.push((age, letters(word))) }
+    }
+
+    if is_sound { break }
+  }
+
+  run
+}
+
+test "the smallest area with enough days in its run gets each loss" (
+  drawn: DrawnDays,
+  min_days: MinDays,
+) {
+  texts = spelled(drawn)
+  days = texts.map(text => text[..])
+  found = find(history_of(days), min_days)
+  expect found.map(loss => loss.zones.size).is_sorted()
+
+  // Areas of one size may take their turns in any order, so those that were found go first.
+  names = found.map(loss => loss.zones.join(""))
+  turns = ["a", "b", "c", "ab", "ac", "bc", "abc"].sorted_by(zones => {
+    (zones.size, names.find(zones) else names.size)
+  })
+
+  var taken = List<(Int, List<u8>)>(), expected = List<Text>()
+  for zones in turns {
+    run = plain_run(days, zones).filter(loss => not taken.has(loss))
+    day_count = Set.of(run.map(((age, _)) => age)).size
+    if day_count < min_days or not run.any(((_, area)) => area == letters(zones)) { continue }
+
+    expected.push("{zones} {day_count} {run.size * 100}")
+    taken.append(run)
+  }
+
+  expect persistent(days, min_days) == expected.join(", ")
+}
+
+test "a day with no readings changes no persistent loss" (
+  later: DrawnDays,
+  earlier: DrawnDays,
+  min_days: MinDays,
+) {
+  texts = spelled(later) + spelled(earlier)
+  var days = texts.map(text => text[..])
+  without = persistent(days, min_days)
+  days.insert(later.size, "abc?")
+  expect persistent(days, min_days) == without
+}
+
+test "nothing before a day on which every zone was sound changes a persistent loss" (
+  later: DrawnDays,
+  earlier: DrawnDays,
+  min_days: MinDays,
+) {
+  texts = spelled(later) + ["a= b~ c-"] + spelled(earlier)
+  days = texts.map(text => text[..])
+  expect persistent(days, min_days) == persistent(days[..later.size], min_days)
+}
+
+test "a mended leak isn't brought back by a merged day from an earlier run" {
+  // The leak in a was mended two days ago, and b's tank has been silent since before then.
+  expect persistent(["a= b?", "a= b?", "a! b?", "a! b=", "a! b=", "a= b=", "ab!"]) == ""
 }
