@@ -30,7 +30,7 @@ The rest:
 - A reading at midnight is taken on the day that it starts. If that day is reported faulty, the reading still gives that midnight's value, but no other midnight is interpolated from it.
 - On a fault's own days, the sensor is `reported_faulty` even if it's also silent or wrong in another way.
 - Faults are listed as they were entered, without the days next to them that they reach. Withdrawing one restores all those days.
-- A total that falls, as at a reset or a rollover, or rises too fast, fails the meter on each day that uses either of the two readings.
+- A total that falls, as at a reset or a rollover, or rises too fast, fails the meter on each day that uses either of the two readings, however far apart they are.
 - A meter between zones is `possibly_stuck` if it counted nothing and the area beyond it has a surplus or is unknown. It's `contradicted` if one side has a loss, and the other has a surplus or a difference that cancels the loss.
 - A pipe with no meter is described as a meter that never posts.
 - An area's water, for the loss rule, is its inflow plus any fall in its storage.

@@ -68,8 +68,7 @@ fn measure<T: Owned>(
   :known(value)
 }
 
-// Returns the day's readings and two more on each side, which is all that alignment looks at. No
-// gap may be over two days long, so it doesn't search further than that.
+// Returns the day's readings and up to two more on each side, which is all that alignment needs.
 pub fn readings_around(state: State, kind: SensorKind, id: Id, day: time.Date) -> List<Reading> {
   var earlier = List<Reading>(), later = List<Reading>()
   for distance in 1..=2 {
@@ -81,6 +80,20 @@ pub fn readings_around(state: State, kind: SensorKind, id: Id, day: time.Date) -
     if later.size < 2 {
       series = state.series(kind, id, calendar.plus_days(day, distance))
       later.extend(series.readings.first_items(2 - later.size))
+    }
+  }
+
+  // No gap may be over two days long, so no value comes from further off. But a total may fall
+  // during a longer silence. Searching is several times slower than the lookups above, so it's left
+  // out for a sensor that's silent as the day ends.
+  if not later.is_empty() {
+    if earlier.size < 2
+        and state.reading_before(kind, id, calendar.plus_days(day, -2)) is some(far) {
+      earlier.insert(0, far)
+    }
+
+    if later.size < 2 and state.reading_after(kind, id, calendar.plus_days(day, 2)) is some(far) {
+      later.push(far)
     }
   }
 

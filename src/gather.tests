@@ -1,7 +1,7 @@
 // These tests draw when a meter and a tank were read, and for which days they're reported faulty.
 // Time is in quarters of a day from the start of 2027-02-10, so many readings are at a midnight.
 import ./fixtures { date, line_camp, put_readings, readings_of }
-import ./network { Mark }
+import ./network { Liters, Mark }
 import ./state { Fault }
 
 const day_count = 8
@@ -144,4 +144,39 @@ test "a sensor that fails by its own readings keeps that reason next to a fault"
   expect failures([(7, 0), (9, 0)], faulty_day: 1) == (:silent, :silent)
   expect failures([(7, 5), (9, 5), (12, 0)], faulty_day: 1) == (:ran_backward, :reported_faulty)
   expect failures([(7, 0), (9, 0), (12, 60_000)], faulty_day: 1) == (:too_fast, :out_of_range)
+}
+
+// The next test has silences of up to five days, and a total that falls in one step of four.
+type Silence = Int where 1 <= it <= 20
+type Change = Int where -1 <= it <= 2
+type Leaps = List<(Silence?, Change)> where 4 <= it.size <= 12
+
+test "a day is measured as if all of a meter's readings were at hand" (leaps: Leaps) {
+  var taken = List<Taken>(), quarter = -8, value = 12_000
+  for (silence, change) in leaps {
+    quarter += silence else 4
+    value += change * 1_000
+    taken.push(Taken { quarter, value })
+  }
+
+  state = camp_with(taken, [])
+  taps = (state.network_on(day_numbered(0)) else panic("no network")).meters[2]
+  readings = readings_of(taken.map(each => (each.quarter * 360, each.value)))
+  for day in 0..day_count {
+    expect measured_on(state, day).0.flow == aligned(taps, readings, day)
+  }
+}
+
+fn aligned(meter: Meter, readings: [Reading], day: Int) -> Measured<Liters> {
+  :known(alignment.metered_liters(meter, readings, day_numbered(day)) catch why {
+    return :failed(why)
+  })
+}
+
+test "a wild total isn't taken for flow because a long silence lies next to it" {
+  // A failing meter posts a wild total as day 2 ends, and its true one a week later.
+  expect failures([(8, 100), (12, 30_000), (40, 900)], faulty_day: 7).0 == :ran_backward
+
+  // After a week's silence, it posts 0 as day 2 starts, and then its true total.
+  expect failures([(-20, 29_000), (8, 0), (12, 30_000)], faulty_day: 7).0 == :ran_backward
 }

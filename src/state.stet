@@ -6,7 +6,7 @@ import server/store
 import ./calendar
 import ./delivery { Delivery }
 import ./network { Id, Network, Place, SensorKind }
-import ./series { Series }
+import ./series { Reading, Series }
 
 pub type Role = coordinator | driver | sensor
 
@@ -96,6 +96,25 @@ pub fn State.is_faulty(self, sensor: Id, day: time.Date) -> Bool {
 
 pub fn State.series(self, kind: SensorKind, id: Id, day: time.Date) -> Series {
   @readings.get((kind.name, id, day)) else Series()
+}
+
+// Returns a sensor's last reading from any earlier day. A day's row is empty if its readings were
+// all removed.
+pub fn State.reading_before(self, kind: SensorKind, id: Id, day: time.Date) -> Reading? {
+  for row in @readings.all().under((kind.name, id)).before((kind.name, id, day)).reversed() {
+    if row.value().readings.last() is some(reading) { return reading }
+  }
+
+  none
+}
+
+// Returns its first reading from any later day.
+pub fn State.reading_after(self, kind: SensorKind, id: Id, day: time.Date) -> Reading? {
+  for row in @readings.all().under((kind.name, id)).after((kind.name, id, day)) {
+    if row.value().readings.first() is some(reading) { return reading }
+  }
+
+  none
 }
 
 pub fn State.put_series(edit self, kind: SensorKind, id: Id, day: time.Date, take series: Series) {

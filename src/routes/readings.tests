@@ -1,7 +1,7 @@
 import tasks
 import server/scenarios { Reply, TestClient, power_loss, start }
 import /src/fixtures { moment }
-import /src/scenes { engineer, key_holder, with_small_camp }
+import /src/scenes { engineer, key_holder, post_daily_flows, with_small_camp }
 
 with scenarios
 
@@ -85,4 +85,26 @@ test "batches that arrive together are all kept" {
     expect added.sum() == 4
     expect stored_totals() == [0, 1, 2, 9]
   })
+}
+
+test "a total that fell during a long silence fails its meter, until that reading is removed" {
+  with_small_camp(() => {
+    day = 86_400
+    far = each([(-9 * day, 5_000), (-5 * day, 5_000)], [(9 * day, 0), (5 * day, 0)])
+    expect post_bore([(0, 100), (day, 900), far[0], far[1]]).status() == 200
+
+    // The meter that's stored next to this one has a lower total, which is no fall.
+    post_daily_flows("taps-1", [0])
+    for (seconds, _) in far.reversed() {
+      expect bore_on_the_tenth() == `{"id":"bore","failure":"ran_backward"}`
+      at = moment("2027-02-10T00:00") + 1s * seconds
+      expect engineer().delete("/meters/bore/readings/{at}").status() == 204
+    }
+
+    expect bore_on_the_tenth() == `{"id":"bore","liters":800}`
+  })
+}
+
+fn bore_on_the_tenth() -> Text {
+  engineer().get("/balance?date=2027-02-10").json_at("meters.0")
 }
