@@ -124,6 +124,12 @@ pub fn balance(survey: Survey) -> List<Area> {
 
 // Says where in the list each zone's area is.
 pub fn positions_by_zone(balanced: [Area]) -> Map<Id, Size> {
+  claim every position, area in balanced {
+    every zone in area.zones {
+      if balanced.count(each => each.zones.has(zone)) <= 1 { result.get(zone) == some(position) }
+    }
+  }
+
   var positions = Map<Id, Size>()
   for position, area in balanced {
     for zone in area.zones { positions[zone] = position }

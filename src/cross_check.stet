@@ -3,28 +3,85 @@
 import ./alignment { Failure }
 import ./areas { Area }
 import ./network { Id, LossRule }
-import ./survey { Survey }
+import ./survey { MeterDay, Survey }
+
+// Whether the only change is that some meters between zones have failed.
+spec fn only_doubts_meters(before: Survey, after: Survey) -> Bool {
+  after.network == before.network
+    and after.tanks == before.tanks
+    and after.trucked == before.trucked
+    and after.meters.size == before.meters.size
+    and every at, meter in after.meters {
+      was = before.meters[at]
+      (meter.id, meter.from, meter.to) == (was.id, was.from, was.to)
+        and (meter.flow == was.flow or (meter.flow is :failed(_) and joins_zones(was)))
+    }
+}
+
+spec fn joins_zones(meter: MeterDay) -> Bool { meter.from is :zone(_) and meter.to is :zone(_) }
+
+// False for a working meter between a loss and a surplus, and for an idle one into an area that has
+// a surplus or is unknown.
+spec fn is_borne_out(meter: MeterDay, balanced: [Area]) -> Bool {
+  every up, upstream in balanced {
+    every down, downstream in balanced {
+      if up != down
+          and meter.flow is :known(liters)
+          and meter.from.is_among(upstream.zones)
+          and meter.to.is_among(downstream.zones) {
+        (upstream.verdict, downstream.verdict) is not (:loss, :surplus) | (:surplus, :loss)
+          and (liters > 0 or downstream.verdict is :balanced | :loss)
+      }
+    }
+  }
+}
 
 // Returns the survey with those meters marked as failed.
 pub fn apply(take survey: Survey) -> Survey {
+  claim only_doubts_meters(old survey, result)
+
+  // No loss is left to rest on a meter that the area on its other side speaks against.
+  claim if areas.balance(result) returns balanced {
+    every meter in result.meters { is_borne_out(meter, balanced) }
+  }
+
   // Each merge can show up another meter, as when two in a row are stuck.
   loop {
-    suspects = find_suspects(survey)
+    invariant only_doubts_meters(old survey, survey)
+
+    suspects = find_suspects(survey, areas.balance(survey))
     if suspects.is_empty() { return survey }
 
     // Stuck meters go first, since the surplus that one makes would contradict sound meters too.
     stuck = suspects.filter(((_, why)) => why is :possibly_stuck)
     failed = if stuck.is_empty() { suspects } else { stuck }
-    for (position, why) in failed { survey.meters[position].flow = :failed(why) }
+    spec before = survey
+    for (position, why) in failed {
+      invariant only_doubts_meters(before, survey)
+
+      survey.meters[position].flow = :failed(why)
+    }
   }
 }
 
-fn find_suspects(survey: Survey) -> List<(Size, Failure)> {
-  balanced = areas.balance(survey)
+fn find_suspects(survey: Survey, balanced: [Area]) -> List<(Size, Failure)> {
+  proved require every zone: Id { balanced.count(area => area.zones.has(zone)) <= 1 }
+  claim every suspect in result {
+    suspect.0 < survey.meters.size and joins_zones(survey.meters[suspect.0])
+  }
+
+  claim if result.is_empty() {
+    every meter in survey.meters { is_borne_out(meter, balanced) }
+  }
+
   positions = areas.positions_by_zone(balanced)
 
   var suspects = List<(Size, Failure)>()
   for position, meter in survey.meters {
+    invariant if suspects.is_empty() {
+      every done in survey.meters[..position] { is_borne_out(done, balanced) }
+    }
+
     (:known(liters), :zone(from), :zone(to)) = (meter.flow, meter.from, meter.to) else continue
     upstream = positions.get(from) else panic("every zone is in an area")
     downstream = positions.get(to) else panic("every zone is in an area")

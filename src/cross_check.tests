@@ -1,7 +1,7 @@
 import ./alignment { Storage }
 import ./fixtures { small_camp, small_survey, summary }
 import ./ledger { Transfer }
-import ./network { Liters, Network, Place }
+import ./network { Liters, Network, Percent, Place }
 import ./survey { MeterDay, TankDay }
 
 fn checked(counts: [Liters?]) -> (Text, Failure?) {
@@ -100,4 +100,109 @@ test "a stuck meter casts no doubt on the next one, so a leak beyond that is sti
 
   expect summary(apply(survey_of(movements, [0, 0, 70, 0, 0], are_stuck: true)))
     == "0+1 balanced 0, 2 loss 70, 3 balanced 0, 4 balanced 0"
+}
+
+// The tests below add a tolerance, failed tanks, and meters between zones that count wrongly.
+type Share = Int where 0 <= it <= 200
+data Miscount { from: ZoneNumber, to: ZoneNumber, liters: u16, percent_counted: Share }
+
+fn Miscount.counted(self) -> Int { Int(@liters) * @percent_counted / 100 }
+
+// Short lists keep most zones apart, and most areas judged.
+type Movements = List<Movement> where it.size <= 8
+type FailedTanks = List<ZoneNumber> where it.size <= 2
+type Miscounts = List<Miscount> where it.size <= 4
+data Camp { movements: Movements, failed_tanks: FailedTanks, percent: Percent, liters: u8 }
+
+fn Camp.survey(self, leaks: [u16; 5], miscounts: [Miscount]) -> Survey {
+  miscounted = miscounts.map(each => {
+    Movement { from: each.from, to: each.to, liters: each.liters, carrier: :working_meter }
+  })
+
+  var survey = survey_of(miscounted + @movements, leaks, are_stuck: false)
+  survey.network.loss_rule = LossRule { percent: @percent, liters: @liters }
+  for at, each in miscounts { survey.meters[at].flow = :known(each.counted()) }
+  for zone in @failed_tanks { survey.tanks[zone].storage = :failed(:silent) }
+  survey
+}
+
+fn holds(area: Area, zone: Int) -> Bool { area.zones.has("{zone}") }
+
+test "an area that's judged shows its own leaks, and the errors of the meters on its edge" (
+  camp: Camp,
+  leaks: [u16; 5],
+  miscounts: Miscounts,
+) {
+  for area in areas.balance(apply(camp.survey(leaks, miscounts))) {
+    if camp.failed_tanks.any(zone => holds(area, zone)) { expect area.verdict == :unknown }
+    if area.verdict is :unknown { continue }
+
+    var missing = 0
+    for zone, leak in leaks {
+      if holds(area, zone) { missing += leak }
+    }
+
+    for each in miscounts {
+      if holds(area, each.to) { missing += each.counted() - each.liters }
+      if holds(area, each.from) { missing -= each.counted() - each.liters }
+    }
+
+    expect area.balance.unexplained() == missing
+  }
+}
+
+test "one wrong meter makes no loss where nothing leaks, if both its sides can be judged" (
+  camp: Camp,
+  wrong: Miscount,
+) {
+  balanced = areas.balance(apply(camp.survey([0; 5], [wrong])))
+  sides = balanced.filter(area => holds(area, wrong.from) or holds(area, wrong.to))
+
+  // A meter that counts nothing makes no loss even if they can't.
+  if wrong.counted() == 0 or sides.all(area => area.verdict is not :unknown) {
+    expect balanced.all(area => area.verdict is not :loss)
+  }
+
+  expect balanced.all(area => area.verdict is not :loss or sides.has(area))
+}
+
+test "stuck meters next to failed tanks never make a loss where nothing leaks" (
+  movements: List<Movement>,
+  failed_tanks: FailedTanks,
+) {
+  var survey = survey_of(movements, [0; 5], are_stuck: true)
+  for zone in failed_tanks { survey.tanks[zone].storage = :failed(:silent) }
+  expect areas.balance(apply(survey)).all(area => area.verdict is not :loss)
+}
+
+test "while no meter miscounts, only an idle one into an unknown area is doubted" (
+  camp: Camp,
+  leaks: [u16; 5],
+) {
+  survey = camp.survey(leaks, [])
+  doubted = apply(survey)
+  unknown = areas.balance(doubted).filter(area => area.verdict is :unknown)
+  for at, meter in survey.meters {
+    if doubted.meters[at] == meter { continue }
+
+    expect meter.flow == :known(0) and doubted.meters[at].flow == :failed(:possibly_stuck)
+    expect unknown.any(area => meter.to is :zone(zone) and area.zones.has(zone))
+  }
+}
+
+// These are the limits that README.md gives. The far side is unknown, leaks as much, passes the
+// error on, or shares it within the tolerance. Each time, a leak in zone 0 fits the readings too.
+test "a miscount that the zone beyond doesn't show is taken for a leak" {
+  quiet = Camp { movements: [], failed_tanks: [], percent: 10, liters: 0 }
+  half = Miscount { from: 0, to: 1, liters: 1_000, percent_counted: 50 }
+  busy = [1, 2].map(zone => Movement { from: none, to: zone, liters: 9_000, carrier: :truck })
+  stuck = [1, 2].map(zone => Miscount { from: 0, to: zone, liters: 250, percent_counted: 0 })
+  survey = each(
+    Camp { ..quiet, failed_tanks: [1] }.survey([0; 5], [half]),
+    quiet.survey([0, 500, 0, 0, 0], [half]),
+    quiet.survey([0; 5], [half, Miscount { ..half, from: 1, to: 2 }]),
+    Camp { ..quiet, movements: busy }.survey([0; 5], stuck),
+  )
+
+  expect summary(apply(survey)).starts_with("0 loss 500, 1 ")
 }
