@@ -35,7 +35,7 @@ The rest:
 - A pipe with no meter is described as a meter that never posts.
 - An area's water, for the loss rule, is its inflow plus any fall in its storage.
 - A day ends a run of losses if the area was balanced or in surplus. If it was merged into a larger one, that has to have nothing missing at all.
-- No liter is in two persistent losses. The smallest area that has enough days gets it.
+- No liter is in two persistent losses. The smallest area that has enough days gets it, or of two that are the same size, the one that last lost water as one area.
 - Several zones share a persistent loss only if they lost water as one area on some day of its run.
 - Runs of days follow ids, so a zone or district whose borders change should get a new id.
 - Only posted deliveries count. A load that nobody posts looks like a loss where it was filled, and a shortage where it went.

@@ -2,6 +2,7 @@ import ./areas { Verdict }
 import ./calendar
 import ./fixtures { date }
 import ./ledger { Balance }
+import ./plain_losses { plain_runs }
 
 // Each letter is a zone, and each word an area. It ends with ! for a loss of 100 liters, ~ for one
 // within the tolerance, = for none, - for a surplus, or ? for unknown.
@@ -78,53 +79,14 @@ fn spelled(drawn: [DrawnDay]) -> List<Text> {
   })
 }
 
-fn letters(word: Str) -> List<u8> { word.bytes.filter(byte => byte.is_letter()).sorted() }
-
-// A plain version of a run, from NOTES.md. Returns the age and the zones of each loss in it.
-fn plain_run(days: [Str], zones: Str) -> List<(Int, List<u8>)> {
-  var run = List<(Int, List<u8>)>()
-  for age, day in days {
-    var is_sound = true
-    for word in day.words() {
-      if not letters(word).any(zone => zones.has(zone)) { continue }
-
-      is_inside = letters(word).all(zone => zones.has(zone))
-      if word.has('!') or word.has('?') or (word.has('~') and not is_inside) { is_sound = false }
-      if word.has('!') and is_inside { run.push((age, letters(word))) }
-    }
-
-    if is_sound { break }
-  }
-
-  run
-}
-
 test "the smallest area with enough days in its run gets each loss" (
   drawn: DrawnDays,
   min_days: MinDays,
 ) {
-  texts = spelled(drawn)
-  days = texts.map(text => text[..])
-  found = find(history_of(days), min_days)
-  expect found.map(loss => loss.zones.size).is_sorted()
-
-  // Areas of one size may take their turns in any order, so those that were found go first.
-  names = found.map(loss => loss.zones.join(""))
-  turns = ["a", "b", "c", "ab", "ac", "bc", "abc"].sorted_by(zones => {
-    (zones.size, names.find(zones) else names.size)
-  })
-
-  var taken = List<(Int, List<u8>)>(), expected = List<Text>()
-  for zones in turns {
-    run = plain_run(days, zones).filter(loss => not taken.has(loss))
-    day_count = Set.of(run.map(((age, _)) => age)).size
-    if day_count < min_days or not run.any(((_, area)) => area == letters(zones)) { continue }
-
-    expected.push("{zones} {day_count} {run.size * 100}")
-    taken.append(run)
-  }
-
-  expect persistent(days, min_days) == expected.join(", ")
+  days = spelled(drawn)
+  expected =
+    plain_runs(days, min_days).map(run => "{run.zones} {run.day_count()} {run.losses.size * 100}")
+  expect persistent(days.map(day => day[..]), min_days) == expected.join(", ")
 }
 
 test "a day with no readings changes no persistent loss" (
