@@ -3,6 +3,7 @@
 // failed sensors missed, and isn't worked out from the other figures.
 import json
 import server/scenarios { power_loss, start }
+import ./districts { Tenths }
 import ./made_up_camp { Camp, Pipe, Sensor, Zone, date_of, day_count, zone_ids }
 import ./plain_losses { plain_runs }
 import ./scenes { engineer, since_march }
@@ -99,6 +100,11 @@ fn Camp.counted(self, day: Int, is_wanted: fn(Pipe) -> Bool) -> Int {
   @pipes.sum(pipe => if is_wanted(pipe) and pipe.meter.works(day) { pipe.daily[day] } else { 0 })
 }
 
+fn Camp.supply(self, day: Int) -> Int {
+  @counted(day, pipe => pipe.from == "well")
+    + @trucked(load => load.from == "well" and load.loaded_on == day)
+}
+
 fn Camp.received(self, place: Str, day: Int) -> Int {
   @counted(day, pipe => pipe.to == place)
     + @trucked(load => load.to == place and load.delivered_on == day)
@@ -112,11 +118,9 @@ fn Camp.check_balance(self, day: Int) {
   reply = engineer().get("/balance?date={date_of(day)}")
   whole = @account("abc", day)
   bypasses = @pipes.filter(pipe => pipe.from == "well" and not zone_ids.has(pipe.to))
-  supply = @counted(day, pipe => pipe.from == "well")
-    + @trucked(load => load.from == "well" and load.loaded_on == day)
   expect reply.json_at("camp")
     == json.object()
-      .put("supply_liters", supply)
+      .put("supply_liters", @supply(day))
       .put("to_districts_liters", @received("d1", day) + @received("d2", day))
       .put("to_outlets_liters", @received("hospital", day))
       .put("on_trucks_change_liters", @on_trucks(day + 1) - @on_trucks(day))
@@ -192,7 +196,29 @@ fn Camp.check_losses(self, day: Int, period: Int) {
   expect reply.json_at("unjudged_zones") == json.encode(unjudged.flat_map(area => zones_in(area)))
 }
 
-test "the balances and losses of a made-up week are those that really happened" (seed: u64) {
+// shortfalls.tests has the standings and their runs.
+fn Camp.check_districts(self, day: Int) {
+  report = json.parse(engineer().get("/districts?date={date_of(day)}").body)
+  expect report.at("districts").items().count() == 2
+  for view in report.at("districts").items() {
+    id = view.at("id").text()
+    piped = @counted(day, pipe => pipe.to == id)
+    expect view.at("piped_liters").int() == piped
+    expect view.at("trucked_liters").int() == @received(id, day) - piped
+
+    has_share = @supply(day) > 0
+      and @pipes.all(pipe => pipe.meter.works(day) or (pipe.to != id and pipe.from != "well"))
+    share = view.at("percent_of_supply")
+    expect (share.opt_float() is not none) == has_share
+    if not has_share { continue }
+
+    // It's the nearest tenth of a percent.
+    error = share.decode<Tenths>().units * @supply(day) - 1_000 * @received(id, day)
+    expect 2 * error.abs() <= @supply(day)
+  }
+}
+
+test "the reports on a made-up week say what really happened" (seed: u64) {
   set_time_limit(120s)
   camp = Camp.draw(seed)
   since_march(camp.network(), () => {
@@ -201,6 +227,7 @@ test "the balances and losses of a made-up week are those that really happened" 
     start([])
     for day in 0..day_count {
       camp.check_balance(day)
+      camp.check_districts(day)
       for period in [3, 30] { camp.check_losses(day, period) }
     }
   })
