@@ -33,6 +33,11 @@ pub fn Series.add(edit self, reading: Reading) -> Outcome {
 
 // Returns false if there was no reading at that moment.
 pub fn Series.remove(edit self, at: Moment) -> Bool {
+  // Only the reading at that moment goes.
+  claim result == (old @readings).any(kept => kept.at == at)
+  claim every kept in old @readings { @readings.has(kept) == (kept.at != at) }
+  claim @readings.size == (old @readings).size - if result { 1 } else { 0 }
+
   position = @readings.find_where(kept => kept.at == at) else return false
   _ = @readings.remove(position)
   true

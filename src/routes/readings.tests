@@ -108,3 +108,85 @@ test "a total that fell during a long silence fails its meter, until that readin
 fn bore_on_the_tenth() -> Text {
   engineer().get("/balance?date=2027-02-10").json_at("meters.0")
 }
+
+test "whatever fails, a batch that spans days is saved whole or not at all, and kept if accepted" {
+  with_small_camp(() => {
+    batch = [(-1, 5), (0, 10), (86_400, 20)]
+    first = simulate(() => post_bore(batch))
+    repeated = post_bore(batch).int_at("repeated")
+    expect repeated == 3 or (repeated == 0 and first.end is not :status(200))
+    expect stored_totals() == [10]
+  })
+}
+
+// Three sensors, and four moments at the ends of 2027-02-10, so that drawn steps often meet.
+table Poster | path: Str                | field: Str {
+  bore       | "/meters/bore/readings"  | "total_liters"
+  trunk      | "/meters/trunk/readings" | "total_liters"
+  tower      | "/tanks/tower/readings"  | "level_mm"
+}
+
+table Instant | day: Str     | clock: Str {
+  eve         | "2027-02-09" | "23:59"
+  first       | "2027-02-10" | "00:00"
+  last        | "2027-02-10" | "23:59"
+  morrow      | "2027-02-11" | "00:00"
+}
+
+fn Instant.at(self) -> Moment { moment("{@day}T{@clock}") }
+
+type Value = Int where 0 <= it <= 1
+type Batch = List<(Instant, Value)> where it.size <= 3
+type Step = post(Poster, Batch) | remove(Poster, Instant) | cut_power
+type Steps = List<Step> where it.size <= 12
+type Kept = Map<(Poster, Instant), Value>
+
+fn body_of(poster: Poster, batch: [(Instant, Value)]) -> Text {
+  readings = batch.map(
+    ((instant, value)) => json.object().put("at", instant.at()).put(poster.field, value).finish()
+  )
+  `{"readings":[` + readings.join(",") + "]}"
+}
+
+fn take_step(edit kept: Kept, step: Step) {
+  match step {
+    :post(poster, batch) => {
+      reply = engineer().post(poster.path, body_of(poster, batch))
+      var after = copy kept
+      for (instant, value) in batch {
+        if after.get_or_insert((poster, instant), value) != value {
+          expect reply.status() == 409
+          return
+        }
+      }
+
+      added = after.size - kept.size
+      expect (reply.int_at("added"), reply.int_at("repeated")) == (added, batch.size - added)
+      kept = after
+    }
+    :remove(poster, instant) => {
+      status = engineer().delete("{poster.path}/{instant.at()}").status()
+      expect status == if kept.swap_remove((poster, instant)) is none { 404 } else { 204 }
+    }
+    :cut_power => {
+      power_loss()
+      start([])
+    }
+  }
+}
+
+test "the stored readings are those of a plain map" (steps: Steps) {
+  set_time_limit(120s)
+  with_small_camp(() => {
+    var kept: Kept = Map()
+    for step in steps { take_step(edit kept, step) }
+    for poster in Poster.all {
+      for day in ["2027-02-09", "2027-02-10", "2027-02-11"] {
+        of_day = Instant.all
+          .filter(instant => instant.day == day)
+          .filter_map(instant => kept.get((poster, instant)).map(value => (instant, value)))
+        expect engineer().get("{poster.path}?date={day}").body == body_of(poster, of_day)
+      }
+    }
+  })
+}
