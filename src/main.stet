@@ -16,6 +16,20 @@ import ./routes/faults
 import ./state { database }
 
 fn add_routes(edit router: http.Router<Text>) {
+  // main.tests lists the routes by hand, so it wouldn't notice a new one that's left open.
+  claim before http.Router.adds(_, route, _) {
+    route.entry is :credential | :staff or route.text == "GET /healthz"
+  }
+
+  // Only an engineer changes anything, apart from posting a reading or a delivery.
+  claim before http.Router.adds(_, route, _) {
+    route.entry is :staff
+      or not route.writes
+      or route.text == "POST /deliveries"
+      or route.text == "POST /meters/:id/readings"
+      or route.text == "POST /tanks/:id/readings"
+  }
+
   networks.add_routes(edit router)
   keys.add_routes(edit router)
   readings.add_routes(edit router)

@@ -2,7 +2,8 @@
 import json
 import server/access_test { Customer }
 import server/request_search
-import server/scenarios { anonymous }
+import server/scenarios { TestClient, anonymous }
+import server/two_worlds
 import ./scenes { engineer, key_holder, post_days, with_small_camp }
 
 // Each route, with the role besides engineer that may call it.
@@ -45,6 +46,44 @@ test "each key reaches only its own routes, and a stranger none" with scenarios 
         expect (holder.call(method, path, "").status() == 403) == (role != allowed)
       }
     }
+  })
+}
+
+fn driver_and_logger() -> List<TestClient> {
+  [
+    key_holder(`{"name":"sami","role":"driver"}`),
+    key_holder(`{"name":"logger","role":"sensor","sensors":["tower"]}`),
+  ]
+}
+
+test "only an engineer can tell who has a key" with scenarios {
+  set_time_limit(5m)
+  two_worlds.run(with_small_camp, worlds => {
+    omar = key_holder(`{"name":"omar","role":"coordinator"}`)
+    _ = worlds.secretly(
+      owner: engineer(),
+      outsiders: driver_and_logger() + [omar, anonymous()],
+      () => {
+        engineer().post("/keys", `{"name":"hidden","role":"sensor","sensors":["bore"]}`)
+      },
+    )
+  })
+}
+
+test "a driver or another sensor can't tell what a meter read" with scenarios {
+  set_time_limit(5m)
+  two_worlds.run(with_small_camp, worlds => {
+    outsiders = driver_and_logger() + [anonymous()]
+    batch = `{"readings":[{"at":"2027-02-10T05:00:00Z","total_liters":7}]}`
+    _ = worlds.secretly(
+      owner: engineer(),
+      outsiders,
+      () => engineer().post("/meters/bore/readings", batch),
+    )
+
+    // A receipt or a conflict would say whether this guess is right.
+    for outsider in outsiders { _ = outsider.post("/meters/bore/readings", batch) }
+    worlds.also_get(["/meters/bore/readings?date=2027-02-10"])
   })
 }
 

@@ -1,3 +1,4 @@
+import tasks
 import server/scenarios
 import /src/fixtures { small_camp_json }
 import /src/scenes { engineer, key_holder, with_small_camp }
@@ -25,4 +26,28 @@ test "a key has a name of its own, and is shown only once" {
     expect engineer().post("/keys", `{"name":"boss","role":"engineer"}`).status() == 400
     expect engineer().get("/keys").body == `{"keys":[{"name":"sami","role":"driver","sensors":[]}]}`
   })
+}
+
+test "a post that's under way as its key is revoked is saved before that, or not at all" {
+  with_small_camp(() => {
+    logger = key_holder(`{"name":"logger","role":"sensor","sensors":["bore"]}`)
+    batch = `{"readings":[{"at":"2027-02-10T05:00:00Z","total_liters":7}]}`
+    (once_revoked, status) = simulate(
+      only: [],
+      () => tasks.all(
+        () => {
+          expect engineer().delete("/keys/logger").status() == 204
+          reading_count()
+        },
+        () => logger.post("/meters/bore/readings", batch).status(),
+      ),
+    )
+
+    expect reading_count() == once_revoked
+    expect status == if once_revoked == 1 { 200 } else { 401 }
+  })
+}
+
+fn reading_count() -> Int {
+  engineer().get("/meters/bore/readings?date=2027-02-10").int_at("readings.size")
 }
