@@ -32,9 +32,20 @@ fn value_at(moment: Moment, before: Reading, after: Reading) -> Liters {
   interpolate(before.value, after.value, elapsed.micros(), (after.at - before.at).micros())
 }
 
+// Whether a reading was taken at this moment, or one on each side of it within the sensor's gap.
+spec fn is_read_around(readings: [Reading], moment: Moment, max_gap_minutes: GapMinutes) -> Bool {
+  any before in readings {
+    any after in readings {
+      before.at <= moment <= after.at and after.at - before.at <= 1m * max_gap_minutes
+    }
+  }
+}
+
 // Returns the positions of the readings on each side of a moment, which are the same if one was
 // taken just then. Fails if they're too far apart to say what happened between them.
 fn bracket(readings: [Reading], moment: Moment, max_gap_minutes: GapMinutes) -> (Size, Size) {
+  claim if succeeds { is_read_around(readings, moment, max_gap_minutes) }
+
   after = readings.find_where(reading => reading.at >= moment) else fail Failure.silent
   if readings[after].at == moment { return (after, after) }
   if after == 0 or readings[after].at - readings[after - 1].at > 1m * max_gap_minutes {
@@ -62,6 +73,12 @@ pub fn interpolated_from(
 
 // A running total loses nothing in a gap, so only the readings around each midnight are needed.
 pub fn metered_liters(meter: Meter, readings: [Reading], day: time.Date) -> Liters {
+  // No flow is made up for a meter that was silent around either midnight.
+  claim if succeeds {
+    is_read_around(readings, calendar.start_of(day), meter.max_gap_minutes)
+      and is_read_around(readings, calendar.end_of(day), meter.max_gap_minutes)
+  }
+
   (start, end) = (calendar.start_of(day), calendar.end_of(day))
   (first, after_start) = bracket(readings, start, meter.max_gap_minutes)
   (before_end, last) = bracket(readings, end, meter.max_gap_minutes)
@@ -85,6 +102,11 @@ fn check_step(meter: Meter, before: Reading, after: Reading) {
 }
 
 pub fn storage(tank: Tank, levels: [Reading], day: time.Date) -> Storage {
+  claim if succeeds {
+    is_read_around(levels, calendar.start_of(day), tank.max_gap_minutes)
+      and is_read_around(levels, calendar.end_of(day), tank.max_gap_minutes)
+  }
+
   Storage {
     opening: contents_at(tank, levels, calendar.start_of(day)),
     closing: contents_at(tank, levels, calendar.end_of(day)),

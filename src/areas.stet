@@ -16,7 +16,7 @@ pub spec fn is_unmeasured(survey: Survey, zones: [Id]) -> Bool {
     or survey.meters.any(meter => {
       meter.flow is :failed(_)
         and (meter.from.is_among(zones) or meter.to.is_among(zones))
-        and not (meter.from is :zone(_) and meter.to is :zone(_))
+        and not meter.joins_zones()
     })
 }
 

@@ -14,11 +14,9 @@ spec fn only_doubts_meters(before: Survey, after: Survey) -> Bool {
     and every at, meter in after.meters {
       was = before.meters[at]
       (meter.id, meter.from, meter.to) == (was.id, was.from, was.to)
-        and (meter.flow == was.flow or (meter.flow is :failed(_) and joins_zones(was)))
+        and (meter.flow == was.flow or (meter.flow is :failed(_) and was.joins_zones()))
     }
 }
-
-spec fn joins_zones(meter: MeterDay) -> Bool { meter.from is :zone(_) and meter.to is :zone(_) }
 
 // False for a working meter between a loss and a surplus, and for an idle one into an area that has
 // a surplus or is unknown.
@@ -67,7 +65,7 @@ pub fn apply(take survey: Survey) -> Survey {
 fn find_suspects(survey: Survey, balanced: [Area]) -> List<(Size, Failure)> {
   proved require every zone: Id { balanced.count(area => area.zones.has(zone)) <= 1 }
   claim every suspect in result {
-    suspect.0 < survey.meters.size and joins_zones(survey.meters[suspect.0])
+    suspect.0 < survey.meters.size and survey.meters[suspect.0].joins_zones()
   }
 
   claim if result.is_empty() {

@@ -32,6 +32,8 @@ pub spec fn MeterDay.counted(self) -> Int {
   if @flow is :known(liters) { liters } else { 0 }
 }
 
+pub spec fn MeterDay.joins_zones(self) -> Bool { @from is :zone(_) and @to is :zone(_) }
+
 pub spec fn TankDay.rise(self) -> Int {
   if @storage is :known(storage) { storage.closing - storage.opening } else { 0 }
 }

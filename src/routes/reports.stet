@@ -141,6 +141,11 @@ fn camp_view(measured: Survey) -> CampView {
     == measured.moved((_, to) => to is :road) - measured.moved((from, _) => from is :road)
   claim result.storage_change_liters == measured.tanks.sum(tank => tank.rise())
 
+  // They're complete just when every sensor that they depend on works.
+  claim result.is_complete
+    == not (measured.tanks.any(tank => tank.storage is :failed(_))
+      or measured.meters.any(meter => meter.flow is :failed(_) and not meter.joins_zones()))
+
   totals = ledger.totals(measured.transfers(), measured.stocks())
   CampView {
     supply_liters: totals.supply,
