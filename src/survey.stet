@@ -63,6 +63,10 @@ pub fn Survey.transfers(self) -> List<Transfer> {
       and ledger.outflow(result, zones) == @outflow(zones)
   }
 
+  claim ledger.moved(result, (from, _) => from is :source(_))
+    == @moved((from, _) => from is :source(_))
+  claim ledger.moved(result, (_, to) => to is :district(_)) == @moved((_, to) => to is :district(_))
+  claim ledger.moved(result, (_, to) => to is :outlet(_)) == @moved((_, to) => to is :outlet(_))
   claim ledger.moved(result, (from, _) => from is :road) == @moved((from, _) => from is :road)
   claim ledger.moved(result, (_, to) => to is :road) == @moved((_, to) => to is :road)
 
