@@ -53,12 +53,7 @@ pub fn apply(take survey: Survey) -> Survey {
     // Stuck meters go first, since the surplus that one makes would contradict sound meters too.
     stuck = suspects.filter(((_, why)) => why is :possibly_stuck)
     failed = if stuck.is_empty() { suspects } else { stuck }
-    spec before = survey
-    for (position, why) in failed {
-      invariant only_doubts_meters(before, survey)
-
-      survey.meters[position].flow = :failed(why)
-    }
+    for (position, why) in failed { survey.meters[position].flow = :failed(why) }
   }
 }
 

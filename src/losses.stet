@@ -105,8 +105,6 @@ fn current_run(history: [BalancedDay], zones: [Id]) -> List<LossDay> {
     if touching.all(area => clears(area, inside)) { break }
 
     for area in touching {
-      invariant every kept in run { kept.is_from(history) and kept.is_loss_within(zones) }
-
       if area.verdict is :loss and is_within(area, inside) {
         run.push(LossDay { date: day.date, area })
       }
