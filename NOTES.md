@@ -1,12 +1,12 @@
 # Notes
 
 ## Open questions
-None.
+- Should a loss be shown next to an area that's `unknown`? The meter between them can't be checked that day, so if it miscounts, a sound zone looks leaky, which strains rules 3 and 4. A real leak gives the same readings. For now the meter is believed unless it counted nothing into that area, since doubting it would let one silent sensor hide every leak next to it.
 
 ## Rules that must always hold
 1. In every zone, inflow equals outflow plus storage change plus unexplained difference, in whole liters. Zones that are merged share one such balance.
 2. Water trucked between zones is never counted as new supply.
-3. A loss is never pinned on an area smaller than the working meters can distinguish.
+3. A loss is never pinned on an area smaller than the working meters can distinguish. README.md says which wrong meters pass for working ones.
 4. A missing meter or tank reading is never taken for zero: it can't make a zone look leaky or a district look short.
 5. A district that got too little is never shown as having had enough. README.md says which overcounts the readings can't show.
 6. A reading or a delivery that was accepted isn't lost, and one that's sent twice counts once.
