@@ -46,7 +46,7 @@ test "rounding loses no liter from one day to the next" (steps: List<(Gap, u32)>
   var pairs: List<(Int, Int)> = [(0, 0)], minutes = 0, total = 0
   for (gap, added) in steps {
     minutes += gap
-    total += added
+    total = min(total + added, 1_000_000_000_000)  // A higher total is refused.
     pairs.push((minutes, total))
   }
 

@@ -54,6 +54,15 @@ test "a reading needs a known sensor and a believable clock" {
   })
 }
 
+test "a total has to fit on a meter's dial" {
+  with_small_camp(() => {
+    for (total, status) in [(-1, 400), (1_000_000_000_001, 400), (1_000_000_000_000, 200)] {
+      batch = `{"readings":[{"at":"2027-02-10T05:00:00Z","total_liters":` + "{total}}]}"
+      expect engineer().post("/meters/bore/readings", batch).status() == status
+    }
+  })
+}
+
 test "a sensor's key posts only for the sensors that it names" {
   with_small_camp(() => {
     logger = key_holder(`{"name":"logger","role":"sensor","sensors":["bore","tower"]}`)
