@@ -354,3 +354,17 @@ test "the largest loss comes first, and names a meter out of it that counted not
       == ["east:taps-2", "station:"]
   })
 }
+
+test "a mended leak isn't moved to two zones because the sound one's meter goes silent" {
+  since_march(line_camp(), () => {
+    // The station leaks for five days. East shares the first with it, and is then found sound.
+    post_march("bore", List.filled(5, 100_000) + [80_000])
+    post_march("trunk", [80_000; 6])
+    post_march("taps", [80_000; 5])
+    expect engineer().put("/faults/trunk/2026-03-01", `{"last_day":"2026-03-01"}`).status() == 204
+
+    expect loss_views("date=2026-03-05").map(view => view.zones.join("+")) == ["station"]
+    expect area_summary("2026-03-06") == "station balanced 0, east unknown 80000"
+    expect loss_views("date=2026-03-06") == []
+  })
+}
