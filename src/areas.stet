@@ -124,6 +124,10 @@ pub fn balance(survey: Survey) -> List<Area> {
 
 // Says where in the list each zone's area is.
 pub fn positions_by_zone(balanced: [Area]) -> Map<Id, Size> {
+  claim every zone, position in result {
+    position < balanced.size and balanced[position].zones.has(zone)
+  }
+
   claim every position, area in balanced {
     every zone in area.zones {
       if balanced.count(each => each.zones.has(zone)) <= 1 { result.get(zone) == some(position) }

@@ -4,6 +4,9 @@ import ./areas { Area }
 import ./network { Id }
 
 pub type BalancedDay { date: time.Date, areas: List<Area>, positions: Map<Id, Size> }
+  claim every zone, position in @positions {
+    position < @areas.size and @areas[position].zones.has(zone)
+  }
 
 pub fn BalancedDay.new(date: time.Date, take balanced: List<Area>) -> BalancedDay {
   positions = areas.positions_by_zone(balanced)
@@ -12,7 +15,9 @@ pub fn BalancedDay.new(date: time.Date, take balanced: List<Area>) -> BalancedDa
 
 // The areas that have any of these zones. A zone may not have existed on this day.
 fn BalancedDay.touching(self, zones: [Id]) -> List<Area> {
-  claim every area in result { @areas.has(area) }
+  claim every area in result {
+    @areas.has(area) and any zone in zones { area.zones.has(zone) }
+  }
 
   Set.of(zones.filter_map(zone => @positions.get(zone))).map(position => copy @areas[position])
 }
@@ -25,6 +30,26 @@ spec fn LossDay.is_from(self, history: [BalancedDay]) -> Bool {
 
 spec fn LossDay.is_loss_within(self, zones: [Id]) -> Bool {
   @area.verdict is :loss and every zone in @area.zones { zones.has(zone) }
+}
+
+// Whether the zone may have leaked on this day: its area lost water or couldn't be judged, or it
+// shared a difference with other zones, whose tolerance could hide its leak.
+spec fn BalancedDay.leaves_in_doubt(self, zone: Id) -> Bool {
+  any area in @areas {
+    area.zones.has(zone)
+      and (area.verdict is :loss | :unknown
+        or (area.balance.inflow > area.balance.outflow + area.balance.storage_change
+          and any other in area.zones { other != zone }))
+  }
+}
+
+// Whether one of its zones has been in doubt on every day since.
+spec fn LossDay.may_go_on(self, history: [BalancedDay]) -> Bool {
+  any age, day in history {
+    day.date == @date and any zone in @area.zones {
+      every later in 0..age { history[later].leaves_in_doubt(zone) }
+    }
+  }
 }
 
 // The days are latest first. One may come twice, if two parts of the area each lost water.
@@ -46,6 +71,11 @@ pub fn find(history: [BalancedDay], min_days: Int) -> List<PersistentLoss> {
   // Each loss that's put on some zones was measured on those zones or fewer.
   claim every loss in result {
     every day in loss.days { day.is_from(history) and day.is_loss_within(loss.zones) }
+  }
+
+  // A loss is never reported once each of its zones has been found sound.
+  claim every loss in result {
+    every day in loss.days { day.may_go_on(history) }
   }
 
   // No day's loss is in two of them.
