@@ -34,7 +34,7 @@ The rest:
 - A meter between zones is `possibly_stuck` if it counted nothing and the area beyond it has a surplus or is unknown. It's `contradicted` if one side has a loss, and the other has a surplus or a difference that cancels the loss.
 - A pipe with no meter is described as a meter that never posts.
 - An area's water, for the loss rule, is its inflow plus any fall in its storage.
-- A day ends a run of losses if the area was balanced or in surplus. If it was merged into a larger one, that has to have nothing missing at all.
+- A day's loss stops counting once each of its zones has had a sound day since, on which its area was balanced or in surplus. If that area had zones from outside the persistent loss, it has to have nothing missing at all.
 - No liter is in two persistent losses. The smallest area that has enough days gets it, or of two that are the same size, the one that last lost water as one area.
 - Several zones share a persistent loss only if they lost water as one area on some day of its run.
 - Runs of days follow ids, so a zone or district whose borders change should get a new id.

@@ -13,6 +13,8 @@ pub fn BalancedDay.new(date: time.Date, take balanced: List<Area>) -> BalancedDa
   BalancedDay { date, areas: balanced, positions }
 }
 
+fn BalancedDay.area_of(self, zone: Id) -> read Area? { @areas[try @positions.get(zone)] }
+
 // The areas that have any of these zones. A zone may not have existed on this day.
 fn BalancedDay.touching(self, zones: [Id]) -> List<Area> {
   claim every area in result {
@@ -122,19 +124,27 @@ fn candidates(history: [BalancedDay]) -> List<List<Id>> {
   seen.keys().sorted_by(zones => zones.size)
 }
 
-// The losses that lay wholly within these zones, since the last day that cleared them.
+// The losses that lay wholly within these zones, and that have a zone which no later day cleared.
 fn current_run(history: [BalancedDay], zones: [Id]) -> List<LossDay> {
-  claim every day in result { day.is_from(history) and day.is_loss_within(zones) }
+  claim every day in result {
+    day.is_from(history) and day.is_loss_within(zones) and day.may_go_on(history)
+  }
 
   inside = Set.of(zones)
-  var run = List<LossDay>()
-  for day in history {
-    invariant every kept in run { kept.is_from(history) and kept.is_loss_within(zones) }
+  var run = List<LossDay>(), suspects = copy zones
+  for age, day in history {
+    invariant every kept in run {
+      kept.is_from(history) and kept.is_loss_within(zones) and kept.may_go_on(history)
+    }
 
-    touching = day.touching(zones)
-    if touching.all(area => clears(area, inside)) { break }
+    invariant every zone in suspects {
+      zones.has(zone) and every later in 0..age { history[later].leaves_in_doubt(zone) }
+    }
 
-    for area in touching {
+    suspects.retain(zone => day.area_of(zone) is some(area) and not clears(area, inside))
+    if suspects.is_empty() { break }
+
+    for area in day.touching(suspects) {
       if area.verdict is :loss and is_within(area, inside) {
         run.push(LossDay { date: day.date, area })
       }

@@ -115,3 +115,8 @@ test "a mended leak isn't brought back by a merged day from an earlier run" {
   // The leak in a was mended two days ago, and b's tank has been silent since before then.
   expect persistent(["a= b?", "a= b?", "a! b?", "a! b=", "a! b=", "a= b=", "ab!"]) == ""
 }
+
+test "a mended leak isn't added to a neighbor's new one" {
+  expect persistent(["a= b!", "a! b=", "a! b=", "ab!"]) == ""
+  expect persistent(["a= b!", "ab!", "ab!", "a! b="]) == "ab 3 300"
+}

@@ -11,20 +11,26 @@ pub fn PlainRun.day_count(self) -> Int { Set.of(@losses.map(loss => loss.age)).s
 
 fn zones_of(word: Str) -> Text { ["a", "b", "c"].filter(zone => word.contains(zone)).join("") }
 
+fn is_inside(word: Str, zones: Str) -> Bool { zones_of(word).bytes.all(zone => zones.has(zone)) }
+
+// Whether this day finds one of a run's zones sound.
+fn is_sound(day: Str, zone: u8, zones: Str) -> Bool {
+  day.words().any(word => {
+    word.bytes.has(zone)
+      and (word.has('=') or word.has('-') or (word.has('~') and is_inside(word, zones)))
+  })
+}
+
 fn losses_since_sound(days: [Text], zones: Str) -> List<PlainLoss> {
   var losses = List<PlainLoss>()
   for age, day in days {
-    var is_sound = true
     for word in day.words() {
       area = zones_of(word)
-      if not area.bytes.any(zone => zones.has(zone)) { continue }
-
-      is_inside = area.bytes.all(zone => zones.has(zone))
-      if word.has('!') or word.has('?') or (word.has('~') and not is_inside) { is_sound = false }
-      if word.has('!') and is_inside { losses.push(PlainLoss { age, zones: area }) }
+      is_over = area.bytes.all(zone => days[..age].any(later => is_sound(later, zone, zones)))
+      if word.has('!') and is_inside(word, zones) and not is_over {
+        losses.push(PlainLoss { age, zones: area })
+      }
     }
-
-    if is_sound { break }
   }
 
   losses
