@@ -368,3 +368,24 @@ test "a mended leak isn't moved to two zones because the sound one's meter goes 
     expect loss_views("date=2026-03-06") == []
   })
 }
+
+test "a leak is reported on its third day, though the meters on its two sides fail in turn" {
+  var camp = line_camp()
+  camp.zones.push("far")
+  camp.meters.push(Meter { id: "spur", from: "east", to: "far" })
+  since_march(camp, () => {
+    for (meter, liters) in [("bore", 100_000), ("trunk", 100_000), ("taps", 80_000), ("spur", 0)] {
+      post_march(meter, [liters; 3])
+    }
+
+    for (meter, day) in [("trunk", "2026-03-01"), ("spur", "2026-03-02"), ("trunk", "2026-03-03")] {
+      fault = json.object().put("last_day", day).finish()
+      expect engineer().put("/faults/{meter}/{day}", fault).status() == 204
+    }
+
+    expect loss_views("date=2026-03-02") == []
+    expect loss_views("date=2026-03-03")
+        .map(view => (view.zones.join("+"), view.unexplained_liters))
+      == [("east+far+station", 60_000)]
+  })
+}
