@@ -120,3 +120,31 @@ test "a mended leak isn't added to a neighbor's new one" {
   expect persistent(["a= b!", "a! b=", "a! b=", "ab!"]) == ""
   expect persistent(["a= b!", "ab!", "ab!", "a! b="]) == "ab 3 300"
 }
+
+// The zone a leaks every day. Each other zone is in its area, number 0, or in one of two others.
+type AreaNumber = Int where 0 <= it < 3
+data LeakyDay { numbers: [AreaNumber; 5], shown: [Mark; 3] }
+type LeakyDays = List<LeakyDay> where 4 <= it.size <= 10
+
+fn LeakyDay.spelled(self) -> Text {
+  var groups: List<Text> = ["a", "", ""]
+  for at, number in @numbers { groups[number].push_char(Char("bcdef"[at])) }
+
+  var day = "{groups[0]}!"
+  for number in 1..3 {
+    if not groups[number].is_empty() { day.add(" {groups[number]}{Char(marks[@shown[number]])}") }
+  }
+
+  day
+}
+
+test "a zone whose area lost water on each of the last few days is in a persistent loss" (
+  leaky: LeakyDays,
+  earlier: DrawnDays,
+  min_days: MinDays,
+) {
+  for count in min_days..=leaky.size {
+    texts = leaky[..count].map(day => day.spelled()) + spelled(earlier)
+    expect find(history_of(texts.map(text => text[..])), min_days).any(loss => loss.zones.has("a"))
+  }
+}
