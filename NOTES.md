@@ -36,7 +36,7 @@ The rest:
 - An area's water, for the loss rule, is its inflow plus any fall in its storage.
 - A day's loss stops counting once each of its zones has had a sound day since, on which its area was balanced or in surplus. If that area had zones from outside the persistent loss, it has to have nothing missing at all.
 - No liter is in two persistent losses. The smallest area that has enough days gets it, or of two that are the same size, the one that last lost water as one area.
-- Several zones share a persistent loss only if they lost water as one area on some day of its run.
+- Several zones share a persistent loss if they lost water as one area on some day of its run. If a zone's last 3 losses (the rule's days) all still count, and no area got any of them, the zones of those days share one too.
 - Runs of days follow ids, so a zone or district whose borders change should get a new id.
 - Only posted deliveries count. A load that nobody posts looks like a loss where it was filled, and a shortage where it went.
 - Hours of supply are the time for which any meter into the district was rising. Trucks add none. They're left out if a total rose between readings more than 75 minutes apart.

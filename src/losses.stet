@@ -61,14 +61,8 @@ pub fn PersistentLoss.day_count(self) -> Int { Set.of(@days.map(day => day.date)
 
 pub fn PersistentLoss.liters(self) -> Int { @days.sum(day => day.area.balance.unexplained()) }
 
-// Zones that last shared a loss before this run began are no longer an area. Taking them for one
-// would let one's bad days revive a run that the other had ended.
-fn PersistentLoss.was_one_area(self) -> Bool {
-  @days.any(day => day.area.zones.size == @zones.size)
-}
-
-// Takes the days latest first. Smaller areas are tried first, and a larger one only gets the losses
-// that they didn't, so no liter is reported twice.
+// Takes the days latest first. Each candidate only gets the losses that earlier ones didn't, so no
+// liter is reported twice.
 pub fn find(history: [BalancedDay], min_days: Int) -> List<PersistentLoss> {
   // Each loss that's put on some zones was measured on those zones or fewer.
   claim every loss in result {
@@ -88,12 +82,12 @@ pub fn find(history: [BalancedDay], min_days: Int) -> List<PersistentLoss> {
   }
 
   var found = List<PersistentLoss>(), reported = Set<(time.Date, List<Id>)>()
-  for zones in candidates(history) {
+  for Candidate { zones, ties } in candidates(history, min_days) {
     invariant every earlier in found { all_reported(earlier.days, reported) }
 
     days = current_run(history, zones).filter(day => not reported.has((day.date, day.area.zones)))
     loss = PersistentLoss { zones, days }
-    if loss.day_count() < min_days or not loss.was_one_area() { continue }
+    if loss.day_count() < min_days or not ties.all(tie => loss.days.has(tie)) { continue }
 
     for at, day in loss.days {
       invariant every earlier in found { all_reported(earlier.days, reported) }
@@ -112,16 +106,35 @@ spec fn all_reported(days: [LossDay], reported: Set<(time.Date, List<Id>)>) -> B
   every day in days { reported.has((day.date, day.area.zones)) }
 }
 
-// The zones of each area that showed a loss on some day, smallest first.
-fn candidates(history: [BalancedDay]) -> List<List<Id>> {
-  var seen = Set<List<Id>>()
+// Zones that may share a persistent loss. They do only while the losses that tie them together are
+// in their run, or else a long-mended leak would add up two unrelated ones.
+data Candidate { zones: List<Id>, ties: List<LossDay> }
+
+fn Candidate.new(take ties: List<LossDay>) -> Candidate {
+  Candidate { zones: Set.of(ties.flat_map(tie => tie.area.zones)).keys().sorted(), ties }
+}
+
+// Each area that showed a loss comes first. A leaking zone may be merged differently each day, so
+// the areas of each zone's latest losses are then tried together. Both kinds go smallest first.
+fn candidates(history: [BalancedDay], min_days: Int) -> List<Candidate> {
+  var by_area = Map<List<Id>, LossDay>(), by_zone = Map<Id, List<LossDay>>()
   for day in history {
     for area in day.areas {
-      if area.verdict is :loss { seen.add(area.zones.sorted()) }
+      if area.verdict is not :loss { continue }
+
+      loss = LossDay { date: day.date, area }
+      _ = by_area.get_or_insert(area.zones.sorted(), loss)
+      for zone in area.zones {
+        edit latest = by_zone.get_or_insert(zone, [])
+        if latest.size < min_days { latest.push(loss) }
+      }
     }
   }
 
-  seen.keys().sorted_by(zones => zones.size)
+  whole = by_area.map((_, latest) => Candidate([latest]))
+  shifting =
+    by_zone.values().filter(latest => latest.size == min_days).map(latest => Candidate(latest))
+  whole.sorted_by(each => each.zones.size) + shifting.sorted_by(each => each.zones.size)
 }
 
 // The losses that lay wholly within these zones, and that have a zone which no later day cleared.

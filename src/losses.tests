@@ -58,6 +58,12 @@ test "no liter is reported twice, and no day is counted twice" {
   expect persistent(["ab!", "a! b!", "a! b!"]) == "ab 3 500"
 }
 
+test "areas that overlap share a loss, unless one has enough days or their common zone was sound" {
+  expect persistent(["ab! c=", "a= bc!", "ab! c="]) == "abc 3 300"
+  expect persistent(["ab! c=", "a= bc!", "ab! c=", "ab! c="]) == "ab 3 300"
+  expect persistent(["ab! c=", "a= bc!", "a= b= c=", "ab! c="]) == ""
+}
+
 test "a zone that has left the network isn't reported" {
   expect persistent(["b=", "a! b=", "a! b=", "a! b="]) == ""
 }

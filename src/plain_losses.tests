@@ -46,11 +46,35 @@ pub fn plain_runs(days: [Text], min_days: Int) -> List<PlainRun> {
 
   var runs = List<PlainRun>()
   for (_, _, zones) in turns.sorted() {
-    losses =
-      losses_since_sound(days, zones).filter(loss => runs.all(run => not run.losses.has(loss)))
-    run = PlainRun { zones, losses }
+    run = left_over(days, zones, runs)
     if run.day_count() >= min_days { runs.push(run) }
   }
 
+  // With three zones, areas that overlap and aren't one inside the other make up all three.
+  rest = left_over(days, "abc", runs)
+  is_shared = ["a", "b", "c"].any(zone => {
+    latest = losses_of(days, zone)
+    ties = latest.first_items(min_days)
+    ties.size == min_days
+      and zones_of(ties.map(tie => copy tie.zones).join("")) == "abc"
+      and ties.all(tie => rest.losses.has(tie))
+  })
+
+  if is_shared { runs.push(rest) }
   runs
+}
+
+fn left_over(days: [Text], zones: Str, runs: [PlainRun]) -> PlainRun {
+  losses = losses_since_sound(days, zones)
+  PlainRun { zones, losses: losses.filter(loss => runs.all(run => not run.losses.has(loss))) }
+}
+
+fn losses_of(days: [Text], zone: Str) -> List<PlainLoss> {
+  var losses = List<PlainLoss>()
+  for age, day in days {
+    word = day.words().first_where(each => each.contains(zone) and each.has('!')) else continue
+    losses.push(PlainLoss { age, zones: zones_of(word) })
+  }
+
+  losses
 }
