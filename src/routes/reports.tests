@@ -244,6 +244,19 @@ test "a surplus is held against each district that its area feeds" {
   })
 }
 
+test "a silent meter beyond a closed valve doesn't make a short district look well supplied" {
+  var camp = line_camp()
+  camp.zones.push("far")
+  camp.outlets = ["hospital"]
+  camp.meters.push(Meter { id: "valve", from: "east", to: "far" })
+  camp.meters.push(Meter { id: "silent", from: "far", to: "hospital" })
+  since_march(camp, () => {
+    post_first_day(60_000, 60_000, 9_060_000)
+    post_march("valve", [0])
+    expect doubts() == "d1 unknown 9000000"
+  })
+}
+
 // The next test makes up what really reached each district, and how much more its meters counted.
 type ZoneNumber = Int where 0 <= it < 3
 type DistrictNumber = Int where 0 <= it < 2
