@@ -190,6 +190,31 @@ test "while no meter miscounts, only an idle one into an unknown area is doubted
   }
 }
 
+// Zone 0 gives out more than it had, and feeds the others, through valves that may be closed.
+type Feeds = List<(ZoneNumber, u8?)> where it.size <= 4
+
+test "nothing that fails beyond a zone's working meters hides its surplus" (
+  camp: Camp,
+  feeds: Feeds,
+) {
+  fed = feeds.map(((to, liters)) => {
+    Movement { from: 0, to, liters: liters else 0, carrier: :working_meter }
+  })
+
+  beyond = camp.movements.filter(each => each.from != some(0) and each.to != some(0))
+  failed_tanks = camp.failed_tanks.filter(zone => zone != 0)
+  movements = copy (fed + beyond).first_items(8)
+  var survey = Camp { ..camp, movements, failed_tanks }.survey([0; 5], [])
+  survey.meters.push(MeterDay {
+    id: "taps",
+    from: :zone("0"),
+    to: :district("district-1"),
+    flow: :known(9_000),
+  })
+
+  expect summary(apply(survey)).starts_with("0 surplus -9000, ")
+}
+
 // These are the limits that README.md gives. The far side is unknown, leaks as much, passes the
 // error on, or shares it within the tolerance. Each time, a leak in zone 0 fits the readings too.
 test "a miscount that the zone beyond doesn't show is taken for a leak" {
