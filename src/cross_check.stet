@@ -19,7 +19,7 @@ spec fn only_doubts_meters(before: Survey, after: Survey) -> Bool {
 }
 
 // False for a working meter between a loss and a surplus, and for an idle one into an area that has
-// a surplus or is unknown.
+// a surplus, or into an unknown one from an area that has no surplus.
 spec fn is_borne_out(meter: MeterDay, balanced: [Area]) -> Bool {
   every up, upstream in balanced {
     every down, downstream in balanced {
@@ -28,7 +28,9 @@ spec fn is_borne_out(meter: MeterDay, balanced: [Area]) -> Bool {
           and meter.from.is_among(upstream.zones)
           and meter.to.is_among(downstream.zones) {
         (upstream.verdict, downstream.verdict) is not (:loss, :surplus) | (:surplus, :loss)
-          and (liters > 0 or downstream.verdict is :balanced | :loss)
+          and (liters > 0
+            or downstream.verdict is :balanced | :loss
+            or (upstream.verdict, downstream.verdict) is (:surplus, :unknown))
       }
     }
   }
@@ -91,7 +93,12 @@ fn find_suspects(survey: Survey, balanced: [Area]) -> List<(Size, Failure)> {
 
 fn doubt(liters: Int, upstream: Area, downstream: Area, rule: LossRule) -> Failure? {
   // A stuck meter reads as a closed valve does. Only the balance beyond it can tell them apart.
-  if liters == 0 and downstream.verdict is :surplus | :unknown { return :possibly_stuck }
+  if liters == 0 and downstream.verdict is :surplus { return :possibly_stuck }
+
+  // Water that left uncounted can't explain a surplus, and merging would hide that surplus.
+  if liters == 0 and downstream.verdict is :unknown and upstream.verdict is not :surplus {
+    return :possibly_stuck
+  }
 
   if offsets(upstream, downstream, rule) or offsets(downstream, upstream, rule) {
     return :contradicted
