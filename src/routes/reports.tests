@@ -402,3 +402,15 @@ test "a leak is reported on its third day, though the meters on its two sides fa
       == [("east+far+station", 60_000)]
   })
 }
+
+test "a loss doesn't name an idle meter that lies inside it" {
+  var camp = line_camp()
+  camp.meters.push(Meter { id: "bypass", from: "station", to: "east" })
+  since_march(camp, () => {
+    for (meter, liters) in [("bore", 100_000), ("bypass", 0), ("taps", 0)] {
+      post_march(meter, [liters; 3])
+    }
+
+    expect loss_views("date=2026-03-03")[0].idle_meters == ["taps"]
+  })
+}
