@@ -47,6 +47,13 @@ fn loss_report(state: State, date: time.Date, day_count: DayCount) -> LossReport
 }
 
 fn loss_view(loss: PersistentLoss, idle: Map<time.Date, List<MeterDay>>) -> LossView {
+  // It names only meters that could have let water out of these zones.
+  claim every id in result.idle_meters {
+    idle.get(result.last_day) is some(meters) and any meter in meters {
+      meter.id == id and ledger.enters(meter.to, meter.from, result.zones)
+    }
+  }
+
   latest = loss.days.first() else panic("a persistent loss has a day")
   earliest = loss.days.last() else panic("a persistent loss has a day")
 
