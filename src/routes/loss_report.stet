@@ -60,6 +60,7 @@ fn loss_view(loss: PersistentLoss, idle: Map<time.Date, List<MeterDay>>) -> Loss
   // A district has no balance to check its meter against, so someone has to go and look.
   idle_meters = (idle.get(latest.date) else panic("a loss is on a day that was surveyed"))
     .filter(meter => meter.from is :zone(zone) and loss.zones.has(zone))
+    .filter(meter => not (meter.to is :zone(zone) and loss.zones.has(zone)))
     .map(meter => copy meter.id)
 
   LossView {
