@@ -121,10 +121,13 @@ test "a day's 5,001st delivery is refused, whether it's loaded or delivered that
       expect reply.text_at("error") == "too_many_deliveries"
     }
 
-    // A full day still takes a repeat and a void, and a load that's only on the road.
+    // A full day still takes a repeat, and a load that's only on the road.
     expect post_load(3, 11, 11).status() == 200
-    expect engineer().delete("/deliveries/t-3").status() == 204
-    expect post_load(6_000, 11, 11).status() == 409
     expect post_load(6_000, 10, 12).status() == 201
+
+    // Voiding one makes room for one.
+    expect engineer().delete("/deliveries/t-3").status() == 204
+    expect post_load(6_001, 11, 11).status() == 201
+    expect post_load(6_002, 11, 11).status() == 409
   })
 }
