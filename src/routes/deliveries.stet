@@ -66,9 +66,7 @@ fn post(driver: Driver, request: Request, posted: Posted) -> Response {
       return http.json_of(200, view(posted.ticket, earlier))
     }
 
-    // The reports of both days read this delivery, so it needs room on both.
-    days = [calendar.day_of(trip.loaded_at), calendar.day_of(trip.delivered_at)]
-    if days.any(day => state.deliveries.count_by(it => it.day, day) >= max_deliveries_per_day) {
+    if not has_room(state, trip, max_deliveries_per_day) {
       fail error.conflict(
         "a day has at most {max_deliveries_per_day} deliveries",
         code: "too_many_deliveries",
@@ -79,6 +77,12 @@ fn post(driver: Driver, request: Request, posted: Posted) -> Response {
     state.deliveries.insert(posted.ticket, delivery)
     http.json_of(201, view(posted.ticket, delivery))
   })
+}
+
+// The reports of both its days read a delivery, so it needs room on both.
+fn has_room(state: State, trip: Trip, daily_limit: Int) -> Bool {
+  days = [calendar.day_of(trip.loaded_at), calendar.day_of(trip.delivered_at)]
+  days.all(day => state.deliveries.count_by(it => it.day, day) < daily_limit)
 }
 
 // It's the network, and not the driver, that says whether a load came from a source.

@@ -131,3 +131,33 @@ test "a day's 5,001st delivery is refused, whether it's loaded or delivered that
     expect post_load(6_002, 11, 11).status() == 409
   })
 }
+
+type DayOfMonth = Int where 10 <= it <= 12
+data DrawnLoad { days: [DayOfMonth; 2], is_void: Bool }
+
+fn DrawnLoad.trip(self) -> Trip {
+  Trip {
+    truck: "blue",
+    from: :source("well"),
+    to: :zone("east"),
+    liters: 1,
+    loaded_at: moment("2027-02-{min(@days[0], @days[1])}T12:00"),
+    delivered_at: moment("2027-02-{max(@days[0], @days[1])}T12:00"),
+  }
+}
+
+test "only loads that still count can keep another one out" (loads: List<DrawnLoad>) {
+  var state = State(), standing = List<DrawnLoad>()
+  for at, load in loads {
+    fits = load.days.all(day => standing.count(other => other.days.has(day)) < 2)
+    expect has_room(state, load.trip(), daily_limit: 2) == fits
+    if not fits { continue }
+
+    state.deliveries.insert("t-{at}", Delivery { trip: load.trip(), posted_by: "sami" })
+    if load.is_void {
+      expect state.deliveries.update("t-{at}", delivery => { delivery.is_void = true })
+    } else {
+      standing.push(load)
+    }
+  }
+}
