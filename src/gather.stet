@@ -14,9 +14,7 @@ pub fn survey_on(state: State, day: time.Date) -> Survey? {
   places = network.places()
   meters = network.meters.map(meter => read_meter(state, meter, places, day))
   tanks = network.tanks.map(tank => read_tank(state, tank, day))
-  trucked = state.deliveries_on(day).filter_map(((_, delivery)) => {
-    if delivery.is_void { none } else { delivery.trip.transfer_on(day) }
-  })
+  trucked = state.trips_on(day).filter_map(trip => trip.transfer_on(day))
 
   cross_check.apply(Survey { network, meters, tanks, trucked })
 }

@@ -4,7 +4,7 @@ import time
 import server/saved_state { Tx }
 import server/store
 import ./calendar
-import ./delivery { Delivery }
+import ./delivery { Delivery, Trip }
 import ./network { Id, Network, Place, SensorKind }
 import ./series { Reading, Series }
 
@@ -27,8 +27,13 @@ NetworkIndexes is store.Indexes<time.Date, Network> {
   }
 }
 
-// A stop is a place that a truck loaded or unloaded at, and the day that it did.
-pub data DeliveryIndexes { day: store.Index<time.Date>, stop: store.Index<(Text, time.Date)> }
+// A stop is a place that a truck loaded or unloaded at, and the day that it did. A void delivery is
+// found only by `day`.
+pub data DeliveryIndexes {
+  day: store.Index<time.Date>,
+  counted_day: store.Index<time.Date>,
+  stop: store.Index<(Text, time.Date)>,
+}
 
 DeliveryIndexes is store.Indexes<Id, Delivery> {
   fn add_keys(edit self, _ticket: Id, delivery: Delivery) {
@@ -38,6 +43,8 @@ DeliveryIndexes is store.Indexes<Id, Delivery> {
     if delivered != loaded { @day.add(delivered) }
     if delivery.is_void { return }
 
+    @counted_day.add(loaded)
+    if delivered != loaded { @counted_day.add(delivered) }
     @stop.add((trip.from.id(), loaded))
     @stop.add((trip.to.id(), delivered))
   }
@@ -82,6 +89,11 @@ pub fn State.places_on(self, day: time.Date) -> Map<Id, Place> {
 // Returns those that were loaded or delivered on the day, with their tickets.
 pub fn State.deliveries_on(self, day: time.Date) -> List<(Id, Delivery)> {
   @deliveries.all_with_key(it => it.day, day).to_list()
+}
+
+// Returns the trips of those that aren't void.
+pub fn State.trips_on(self, day: time.Date) -> List<Trip> {
+  @deliveries.all_with_key(it => it.counted_day, day).values().map(delivery => copy delivery.trip)
 }
 
 // A sensor of any network counts, since a day's balance needs readings from the days around it.

@@ -82,7 +82,7 @@ fn post(driver: Driver, request: Request, posted: Posted) -> Response {
 // The reports of both its days read a delivery, so it needs room on both.
 fn has_room(state: State, trip: Trip, daily_limit: Int) -> Bool {
   days = [calendar.day_of(trip.loaded_at), calendar.day_of(trip.delivered_at)]
-  days.all(day => state.deliveries.count_by(it => it.day, day) < daily_limit)
+  days.all(day => state.deliveries.count_by(it => it.counted_day, day) < daily_limit)
 }
 
 // It's the network, and not the driver, that says whether a load came from a source.
