@@ -85,6 +85,26 @@ test "a day's readings have a quota" {
   })
 }
 
+test "a small batch can't make the server rewrite any number of full days" {
+  set_time_limit(120s)
+  with_small_camp(() => {
+    day = 86_400
+    for age in 0..35 {
+      expect post_bore(List.filled_by(2_880, at => (at * 30 - age * day, 0))).status() == 200
+    }
+
+    // Repeats cost as much as new readings do.
+    for second in [0, 1] {
+      expect post_bore(List.filled_by(35, age => (second - age * day, 0))).status() == 413
+    }
+
+    // A logger can still fill a gap in each day of a month, and a logbook fits in the largest
+    // batch.
+    expect post_bore(List.filled_by(31, age => (1 - age * day, 0))).int_at("added") == 31
+    expect post_bore(List.filled_by(5_000, age => (-(35 + age) * day, 0))).int_at("added") == 5_000
+  })
+}
+
 test "batches that arrive together are all kept" {
   with_small_camp(() => {
     added = simulate(only: [], () => {
