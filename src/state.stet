@@ -8,6 +8,10 @@ import ./delivery { Delivery, Trip }
 import ./network { Id, Network, Place, SensorKind }
 import ./series { Reading, Series }
 
+// Every other writer waits for a change, so this is the most that one may rewrite. It's over a
+// month of readings taken every 30 seconds.
+pub const max_readings_per_change = 100_000
+
 pub type Role = coordinator | driver | sensor
 
 // `sensors` are the meters and tanks whose readings this key may post.
@@ -151,6 +155,14 @@ pub State is saved_state.Stored {
     })
 
     tx.guard_rule("a reading is filed under its own day", are_filed_by_day)
+
+    var rewritten = 0
+    is_brief = readings.all_changes(before.readings, (_, _, saved) => {
+      rewritten += saved?.readings.size else 0
+      rewritten <= max_readings_per_change
+    })
+
+    tx.guard_rule("a change rewrites a limited number of readings", is_brief)
 
     are_final = deliveries.all_changes(before.deliveries, (_, former, saved) => {
       was = former else return true

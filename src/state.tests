@@ -23,6 +23,23 @@ test "a reading is filed under its own day" {
   expect not allows(State {}, state => state.put_series(:meter, "bore", date("2027-02-09"), series))
 }
 
+fn put_days(edit state: State, day_count: Int, per_day: Int) {
+  for age in 0..day_count {
+    day = calendar.plus_days(date("2027-02-10"), -age)
+    var series = Series()
+    for at in 0..per_day {
+      _ = series.add(Reading { at: calendar.start_of(day) + 1s * at, value: 0 })
+    }
+
+    state.put_series(:meter, "bore", day, series)
+  }
+}
+
+test "a change rewrites a limited number of readings" {
+  expect allows(State {}, state => put_days(edit state, 100, per_day: 1_000))
+  expect not allows(State {}, state => put_days(edit state, 101, per_day: 1_000))
+}
+
 test "a delivery changes only by being voided" {
   noon = moment("2027-02-10T12:00")
   trip = Trip {
