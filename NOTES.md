@@ -48,4 +48,5 @@ The rest:
 - A key lasts until it's revoked, even if the engineer who issued it leaves.
 - Ids have 1 to 64 lower-case letters, digits, - or _. Places share one set of ids, and meters and tanks another.
 - A network has at most 200 places of each kind, 1,000 meters and 500 tanks. A batch has at most 5,000 readings, a sensor 3,000 a day, and the camp 5,000 deliveries a day, of up to 100,000 liters each.
-- A delivery counts toward that limit on the day that it's loaded and on the day that it's delivered, until it's voided.
+- The days that one batch touches may hold at most 100,000 readings of its sensor, counting the batch's own.
+- A delivery counts toward the daily limit on the day that it's loaded and on the day that it's delivered, until it's voided.

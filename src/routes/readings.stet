@@ -8,7 +8,7 @@ import /src/access { Engineer, Reader, Sensor }
 import /src/calendar { Day }
 import /src/network { Id, Liters, Millimeters, SensorKind }
 import /src/series { Reading, Series }
-import /src/state { State, database }
+import /src/state { State, database, max_readings_per_change }
 import ./refusals
 
 // A reading every 30 seconds fits. This bounds a stored row, and the work of a report.
@@ -61,7 +61,7 @@ fn post(sensor: Sensor, request: Request, kind: SensorKind, readings: [Reading])
 }
 
 fn add_all(edit state: State, kind: SensorKind, id: Id, readings: [Reading]) -> Receipt {
-  var receipt = Receipt {}
+  var receipt = Receipt {}, rewritten = 0
   for day, of_day in readings.group_by(reading => calendar.day_of(reading.at)) {
     var series = state.series(kind, id, day)
     for reading in of_day {
@@ -79,6 +79,11 @@ fn add_all(edit state: State, kind: SensorKind, id: Id, readings: [Reading]) -> 
         "a sensor has at most {max_readings_per_day} readings a day",
         code: "too_many_readings",
       )
+    }
+
+    rewritten += series.readings.size
+    if rewritten > max_readings_per_change {
+      fail error.new(413, "these days hold too many readings for one batch, so send fewer days")
     }
 
     state.put_series(kind, id, day, series)
