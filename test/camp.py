@@ -1,7 +1,7 @@
 #!/usr/bin/env python3
 """Feeds a made-up camp to the built server, kills it, and checks its reports after a restart.
 
-Usage: PROGRAM=... PORT=... camp.py [ZONES DAYS MINUTES_BETWEEN_READINGS TRUCKS_PER_DAY]
+Usage: PROGRAM=... PORT=... [MAX_SECONDS=...] camp.py [ZONES DAYS MINUTES_BETWEEN_READINGS TRUCKS_PER_DAY]
 
 The zones form a tree, and each serves one district. Zone 5 leaks, and the meter into it from
 zone 2 is silent. Trucks top up district 0, and the last district is always short.
@@ -112,7 +112,9 @@ def post_deliveries(days, trucks):
 def report(path):
     began = time.monotonic()
     text = call("GET", path)
-    print(f"{path}: {time.monotonic() - began:.2f} s")
+    seconds = time.monotonic() - began
+    print(f"{path}: {seconds:.2f} s")
+    assert seconds <= float(os.environ.get("MAX_SECONDS", "inf")), f"{path} is too slow"
     return json.loads(text)
 
 
