@@ -40,6 +40,9 @@ fn read_tank(state: State, tank: Tank, day: time.Date) -> TankDay {
   TankDay { id: tank.id, zone: tank.zone, storage }
 }
 
+// A report may survey every sensor for a year, so its work mustn't grow with how often they post.
+type FewReadings = List<Reading> where it.size <= 12
+
 fn measure<T: Owned>(
   state: State,
   kind: SensorKind,
@@ -50,7 +53,7 @@ fn measure<T: Owned>(
 ) -> Measured<T> {
   if state.is_faulty(id, day) { return :failed(:reported_faulty) }
 
-  readings = readings_around(state, kind, id, day)
+  readings: FewReadings = readings_around(state, kind, id, day)
   value = align(readings) catch why { return :failed(why) }
 
   // This comes after aligning, so that a sensor that fails by its own readings keeps that reason.
