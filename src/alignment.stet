@@ -101,6 +101,36 @@ fn check_step(meter: Meter, before: Reading, after: Reading) {
   if liters * 1h.micros() > i128(limit) * (after.at - before.at).micros() { fail Failure.too_fast }
 }
 
+// Returns at most eight of a day's readings, which align just as all of them do, whatever the
+// sensor's limits are: two at each end, the first fall, and the steepest rise before that.
+pub fn outline(readings: [Reading]) -> List<Reading> {
+  if readings.size <= 4 { return readings }
+
+  var steepest = 1, fall = readings.size - 1
+  for next in 1..readings.size {
+    if readings[next].value < readings[next - 1].value {
+      fall = next
+      break
+    }
+
+    if is_steeper(step_into(readings, next), step_into(readings, steepest)) { steepest = next }
+  }
+
+  ends = [1, steepest, fall, readings.size - 1]
+  Set.of(ends.flat_map(end => [end - 1, end])).keys().sorted().map(at => readings[at])
+}
+
+data Step { liters: i128, micros: i128 }
+
+fn step_into(readings: [Reading], at: Int) -> Step {
+  (before, after) = (readings[at - 1], readings[at])
+  Step { liters: after.value - before.value, micros: (after.at - before.at).micros() }
+}
+
+fn is_steeper(step: Step, other: Step) -> Bool {
+  step.liters * other.micros > other.liters * step.micros
+}
+
 pub fn storage(tank: Tank, levels: [Reading], day: time.Date) -> Storage {
   claim if succeeds {
     is_read_around(levels, calendar.start_of(day), tank.max_gap_minutes)

@@ -53,7 +53,7 @@ fn measure<T: Owned>(
 ) -> Measured<T> {
   if state.is_faulty(id, day) { return :failed(:reported_faulty) }
 
-  readings: FewReadings = readings_around(state, kind, id, day)
+  readings: FewReadings = with_neighbors(state, kind, id, day, state.outline(kind, id, day))
   value = align(readings) catch why { return :failed(why) }
 
   // This comes after aligning, so that a sensor that fails by its own readings keeps that reason.
@@ -69,18 +69,24 @@ fn measure<T: Owned>(
   :known(value)
 }
 
-// Returns the day's readings and up to two more on each side, which is all that alignment needs.
-pub fn readings_around(state: State, kind: SensorKind, id: Id, day: time.Date) -> List<Reading> {
+// Adds up to two readings on each side of a day's own, which is all that alignment needs.
+pub fn with_neighbors(
+  state: State,
+  kind: SensorKind,
+  id: Id,
+  day: time.Date,
+  own: [Reading],
+) -> List<Reading> {
   var earlier = List<Reading>(), later = List<Reading>()
   for distance in 1..=2 {
     if earlier.size < 2 {
-      series = state.series(kind, id, calendar.plus_days(day, -distance))
-      earlier = series.readings.last_items(2 - earlier.size) + earlier
+      outline = state.outline(kind, id, calendar.plus_days(day, -distance))
+      earlier = outline.last_items(2 - earlier.size) + earlier
     }
 
     if later.size < 2 {
-      series = state.series(kind, id, calendar.plus_days(day, distance))
-      later.extend(series.readings.first_items(2 - later.size))
+      outline = state.outline(kind, id, calendar.plus_days(day, distance))
+      later.extend(outline.first_items(2 - later.size))
     }
   }
 
@@ -98,5 +104,5 @@ pub fn readings_around(state: State, kind: SensorKind, id: Id, day: time.Date) -
     }
   }
 
-  earlier + state.series(kind, id, day).readings + later
+  earlier + own + later
 }

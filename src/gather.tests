@@ -1,5 +1,6 @@
 // These tests draw when a meter and a tank were read, and for which days they're reported faulty.
 // Time is in quarters of a day from the start of 2027-02-10, so many readings are at a midnight.
+import random
 import ./fixtures { date, line_camp, put_readings, readings_of }
 import ./network { Liters, Mark }
 import ./state { Fault }
@@ -165,6 +166,37 @@ test "a day is measured as if all of a meter's readings were at hand" (leaps: Le
   for day in 0..day_count {
     expect measured_on(state, day).0.flow == aligned(taps, readings, day)
   }
+}
+
+// About 16 readings a day. One step in 30 falls, and as many are near the limit of 1,400 an hour.
+test "a day with many readings is measured as if all were at hand" (seed: u64) {
+  var rng = random.new(seed), pairs = List<(Int, Int)>(), minutes = -300, value = 1_000
+  while minutes < day_count * 1_440 + 300 {
+    gap = 30 * (1 + rng.below(5))
+    minutes += gap
+    value += match rng.below(30) {
+      0 => -1
+      1 => gap * 1_400 / 60 + rng.below(3)
+      else => rng.below(4) * gap * 2
+    }
+
+    pairs.push((minutes, value))
+  }
+
+  readings = readings_of(pairs)
+  var state = camp_with([], [])
+  put_readings(edit state, :meter, "taps", readings)
+  put_readings(edit state, :tank, "tower", readings)
+  camp = state.network_on(day_numbered(0)) else panic("no network")
+  for day in 0..day_count {
+    (meter, tank) = measured_on(state, day)
+    expect meter.flow == aligned(camp.meters[2], readings, day)
+    expect tank.storage == stored(camp.tanks[0], readings, day)
+  }
+}
+
+fn stored(tank: Tank, readings: [Reading], day: Int) -> Measured<alignment.Storage> {
+  :known(alignment.storage(tank, readings, day_numbered(day)) catch why { return :failed(why) })
 }
 
 fn aligned(meter: Meter, readings: [Reading], day: Int) -> Measured<Liters> {

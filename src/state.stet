@@ -3,6 +3,7 @@ import error
 import time
 import server/saved_state { Tx }
 import server/store
+import ./alignment
 import ./calendar
 import ./delivery { Delivery, Trip }
 import ./network { Id, Network, Place, SensorKind }
@@ -66,6 +67,9 @@ pub type State {
   // By the sensor's kind, its id and the day, so that a report reads few rows.
   readings: store.Table<(Text, Id, time.Date), Series, store.OnDisk> = store.Table(),
 
+  // The few of each of those rows' readings that a day's balance needs.
+  outlines: store.Table<(Text, Id, time.Date), List<Reading>, store.OnDisk> = store.Table(),
+
   // By the sensor's id and the fault's first day.
   pub faults: store.Table<(Id, time.Date), Fault> = store.Table(),
 
@@ -114,6 +118,11 @@ pub fn State.series(self, kind: SensorKind, id: Id, day: time.Date) -> Series {
   @readings.get((kind.name, id, day)) else Series()
 }
 
+// A day that was saved before outlines were kept has only its readings.
+pub fn State.outline(self, kind: SensorKind, id: Id, day: time.Date) -> List<Reading> {
+  @outlines.get((kind.name, id, day)) else alignment.outline(@series(kind, id, day).readings)
+}
+
 // Returns a sensor's last reading from any earlier day. A day's row is empty if its readings were
 // all removed.
 pub fn State.reading_before(self, kind: SensorKind, id: Id, day: time.Date) -> Reading? {
@@ -134,6 +143,7 @@ pub fn State.reading_after(self, kind: SensorKind, id: Id, day: time.Date) -> Re
 }
 
 pub fn State.put_series(edit self, kind: SensorKind, id: Id, day: time.Date, take series: Series) {
+  @outlines.put((kind.name, id, day), alignment.outline(series.readings))
   @readings.put((kind.name, id, day), series)
 }
 
@@ -144,7 +154,7 @@ pub State is saved_state.Stored {
   }
 
   fn rules(before: State, after: State, edit tx: Tx) {
-    State { networks, readings, deliveries, faults: _, keys: _ } = after
+    State { networks, readings, outlines, deliveries, faults: _, keys: _ } = after
 
     are_sound = networks.all_changes(before.networks, (_, _, saved) => saved?.flaw() is none)
     tx.guard_rule("a saved network has no flaw", are_sound)
@@ -155,6 +165,12 @@ pub State is saved_state.Stored {
     })
 
     tx.guard_rule("a reading is filed under its own day", are_filed_by_day)
+
+    are_outlined = readings.all_changes(before.readings, (key, _, saved) => {
+      outlines.get(key) == saved.map(series => alignment.outline(series.readings))
+    })
+
+    tx.guard_rule("a day's outline changes with its readings", are_outlined)
 
     var rewritten = 0
     is_brief = readings.all_changes(before.readings, (_, _, saved) => {

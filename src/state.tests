@@ -40,6 +40,24 @@ test "a change rewrites a limited number of readings" {
   expect not allows(State {}, state => put_days(edit state, 101, per_day: 1_000))
 }
 
+test "a day's outline changes with its readings" {
+  var before = State {}
+  put_days(edit before, 1, per_day: 20)
+  expect allows(before, state => state.put_series(:meter, "bore", date("2027-02-10"), Series()))
+  expect not allows(
+    before,
+    state => state.readings.put(("meter", "bore", date("2027-02-10")), Series()),
+  )
+}
+
+test "a day that was saved with no outline gives the same one" {
+  var state = State {}
+  put_days(edit state, 1, per_day: 20)
+  saved = state.outline(:meter, "bore", date("2027-02-10"))
+  state.outlines.remove(("meter", "bore", date("2027-02-10")))
+  expect saved.size == 4 and state.outline(:meter, "bore", date("2027-02-10")) == saved
+}
+
 test "a delivery changes only by being voided" {
   noon = moment("2027-02-10T12:00")
   trip = Trip {

@@ -126,9 +126,11 @@ fn standings_until_met(
 fn hours_of_supply(state: State, measured: Survey, supply: Supply, day: time.Date) -> Hours? {
   if not supply.is_complete { return none }
 
-  readings = measured.network.meters
-    .filter(meter => meter.to == supply.district.id)
-    .map(meter => gather.readings_around(state, :meter, meter.id, day))
+  readings = measured.network.meters.filter(meter => meter.to == supply.district.id).map(meter => {
+    own = state.series(:meter, meter.id, day)
+    gather.with_neighbors(state, :meter, meter.id, day, own.readings)
+  })
+
   flowing = try supply_hours.time_flowing(readings, day)
   Hours.units(flowing.ms() * 100 / 1h.ms())
 }
