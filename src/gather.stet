@@ -57,8 +57,8 @@ fn measure<T: Owned>(
   value = align(readings) catch why { return :failed(why) }
 
   // This comes after aligning, so that a sensor that fails by its own readings keeps that reason.
-  used = alignment.interpolated_from(readings, day, max_gap_minutes) catch why {
-    return :failed(why)
+  used = alignment.interpolated_from(readings, day, max_gap_minutes) catch _ {
+    panic("a sensor that was aligned has readings around both midnights")
   }
 
   for reading in used {
