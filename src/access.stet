@@ -21,6 +21,9 @@ table rank_of(role: Role) -> Int {
   :coordinator => coordinator_rank
 }
 
+// No key passes for an engineer's token.
+claim every role: Role { rank_of(role) < engineer_rank }
+
 pub type Engineer = http.Staff<Text>
 
 // A coordinator or an engineer.

@@ -33,6 +33,8 @@ spec fn DistrictView.is_true_to(
   needed = district.population * district.target_liters_per_person
 
   @id == id
+    and @population == district.population
+    and @target_liters_per_person == district.target_liters_per_person
     and @piped_liters == districts.piped_to(measured, id)
     and @trucked_liters == districts.trucked_to(measured, id)
     and @doubtful_liters == balanced.sum(area => districts.doubtful_from(measured, area, id))

@@ -110,6 +110,17 @@ fn balance_report(date: time.Date, measured: Survey) -> BalanceReport {
 
   claim every view in result.areas { view.is_true_to(measured) }
 
+  // No area that's shown ends at a failed meter between zones.
+  claim every view in result.areas {
+    every meter in measured.meters {
+      if meter.flow is :failed(_)
+          and meter.from.is_among(measured.network.zones)
+          and meter.to.is_among(measured.network.zones) {
+        meter.from.is_among(view.zones) == meter.to.is_among(view.zones)
+      }
+    }
+  }
+
   meters = measured.meters.map(meter => {
     MeterView { id: meter.id, liters: meter.flow.value(), failure: meter.flow.failure() }
   })
