@@ -1,6 +1,7 @@
 // The stored data, and the rules that every change to it follows.
 import error
 import time
+import server/rules
 import server/saved_state { Tx }
 import server/store
 import ./alignment
@@ -118,7 +119,7 @@ pub fn State.series(self, kind: SensorKind, id: Id, day: time.Date) -> Series {
   @readings.get((kind.name, id, day)) else Series()
 }
 
-// A day that was saved before outlines were kept has only its readings.
+// A day that an earlier build saved has no outline until `add_missing_outlines` reaches it.
 pub fn State.outline(self, kind: SensorKind, id: Id, day: time.Date) -> List<Reading> {
   @outlines.get((kind.name, id, day)) else alignment.outline(@series(kind, id, day).readings)
 }
@@ -145,6 +146,24 @@ pub fn State.reading_after(self, kind: SensorKind, id: Id, day: time.Date) -> Re
 pub fn State.put_series(edit self, kind: SensorKind, id: Id, day: time.Date, take series: Series) {
   @outlines.put((kind.name, id, day), alignment.outline(series.readings))
   @readings.put((kind.name, id, day), series)
+}
+
+// Outlines the days that an earlier build saved, a few in each change.
+pub fn add_missing_outlines() {
+  parts = store.read_state(database.state(), state => {
+    if state.outlines.size() < state.readings.size() { state.readings.split(:all, 100) } else { [] }
+  })
+
+  for days in parts {
+    database.change(rules.no_caller(), (state, _) => state.save_outlines(days))
+  }
+}
+
+fn State.save_outlines(edit self, days: store.Range<(Text, Id, time.Date)>) {
+  for key in @readings.keys_in(days) {
+    series = @readings.get(key) else panic("a key that was just listed has a row")
+    @outlines.put(key, alignment.outline(series.readings))
+  }
 }
 
 pub State is saved_state.Stored {

@@ -50,12 +50,15 @@ test "a day's outline changes with its readings" {
   )
 }
 
-test "a day that was saved with no outline gives the same one" {
+test "a day that was saved with no outline gives the same one, and can be given it" {
   var state = State {}
   put_days(edit state, 1, per_day: 20)
   saved = state.outline(:meter, "bore", date("2027-02-10"))
   state.outlines.remove(("meter", "bore", date("2027-02-10")))
   expect saved.size == 4 and state.outline(:meter, "bore", date("2027-02-10")) == saved
+
+  state.save_outlines(:all)
+  expect state.outlines.all().values() == [saved]
 }
 
 test "a delivery changes only by being voided" {
