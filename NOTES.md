@@ -1,7 +1,11 @@
 # Notes
 
 ## Open questions
-- Should a loss be shown next to an area that's `unknown`? The meter between them can't be checked that day, so if it miscounts, a sound zone looks leaky, which strains rules 3 and 4. A real leak gives the same readings. For now the meter is believed unless it counted nothing into that area, since doubting it would let one silent sensor hide every leak next to it.
+- Should a loss be shown next to an area that's `unknown`? The meter between them can't be checked that day, so if it miscounts, a sound zone looks leaky, which strains rules 3 and 4. A real leak gives the same readings. For now the meter is believed unless it counted nothing into that area, since doubting it would let one silent sensor hide every leak next to it. A third way is to show the loss, and name the unchecked meter with it.
+- Should a small zone's loss be shown when a larger neighbor has even more water to spare, within its tolerance? A loss of 5,000 liters is merged away if the neighbor has 5,000 extra or a surplus, but not if it has 8,000 extra and is balanced, though the meter between them may be just as wrong (rule 3). Merging then too would let a large station's small, steady error hide its neighbors' leaks for good.
+- Should a day with a surplus end a run of losses? It does now, so an inlet meter that sticks clears a real leak from `/losses` until its fault is reported. It could count as `unknown`, but then a loss and a surplus that only come from the timing of readings would add up to an alarm.
+- Should a district's meter that comes straight from a source be believed? No zone's balance checks it, so one that's swapped for a higher total makes a short district `met` (rule 5). `max_liters_per_hour` catches a large jump, and could be made compulsory for such meters.
+- Do any meters count in whole cubic meters, and post often? Hours of supply count only the intervals in which a total rose, so 3,000 liters an hour all day, posted each minute, shows as 1.2 hours. Bridging short pauses would mend that, but would overstate a supply that really stops and starts.
 
 ## Rules that must always hold
 1. In every zone, inflow equals outflow plus storage change plus unexplained difference, in whole liters. Zones that are merged share one such balance.
