@@ -59,7 +59,10 @@ pub Sensor is verbs.Caller<Text> {
 
 fn key_names(caller: http.SignedIn<Text>, sensor: Id) -> Bool {
   name = caller.id.strip_prefix("{Role.sensor.name}:") else return false
-  database.state().keys.get(Id(name)) is some(key) and key.sensors.has(sensor)
+
+  // It may have been revoked since the caller signed in.
+  key = database.state().keys.get(Id(name)) else fail error.new(401, code: "key_revoked")
+  key.sensors.has(sensor)
 }
 
 pub fn sign_in(engineers: config.Tokens, request: http.SignInRequest) -> auth.SignIn<Text> {

@@ -34,7 +34,6 @@ test "a post that's under way as its key is revoked is saved before that, or not
     batch = `{"readings":[{"at":"2027-02-10T05:00:00Z","total_liters":7}]}`
     (once_revoked, status) = simulate(
       only: [],
-      replay: "order(3724695872), dice(593752510994)",
       () => tasks.all(
         () => {
           expect engineer().delete("/keys/logger").status() == 204
