@@ -414,3 +414,38 @@ test "a loss doesn't name an idle meter that lies inside it" {
     expect loss_views("date=2026-03-03")[0].idle_meters == ["taps"]
   })
 }
+
+// Each loss's zones, days, liters and first and last days of the month, then the unjudged zones.
+fn loss_summary(day: Str) -> Text {
+  report = json.decode<LossReport>(engineer().get("/losses?date={day}").body)
+  found = report.losses.map(view => {
+    figures = "{view.days_with_loss} {view.unexplained_liters}"
+    "{view.zones.join("+")} {figures} {view.first_day.day}-{view.last_day.day}"
+  })
+
+  "[{found.join(", ")}] unjudged [{report.unjudged_zones.join(", ")}]"
+}
+
+// The station leaks for six days, and its inlet sticks during the fourth and the fifth.
+fn post_stuck_inlet() {
+  post_march("bore", [90_000, 90_000, 90_000, 30_000, 0, 90_000, 60_000])
+  for meter in ["trunk", "taps"] { post_march(meter, [60_000; 7]) }
+}
+
+test "a stuck inlet meter doesn't clear a leak" {
+  since_march(line_camp(), () => {
+    post_stuck_inlet()
+    expect loss_summary("2026-03-04") == "[station 3 90000 1-3] unjudged [station]"
+    expect loss_summary("2026-03-05") == "[station 3 90000 1-3] unjudged [station]"
+    expect loss_summary("2026-03-06") == "[station 4 120000 1-6] unjudged []"
+    expect loss_summary("2026-03-07") == "[] unjudged []"
+  })
+}
+
+test "a surplus that a leaking zone shares with its neighbor doesn't clear the leak" {
+  since_march(line_camp(), () => {
+    post_stuck_inlet()
+    expect engineer().put("/faults/trunk/2026-03-04", `{"last_day":"2026-03-04"}`).status() == 204
+    expect loss_summary("2026-03-04") == "[station 3 90000 1-3] unjudged [station, east]"
+  })
+}
