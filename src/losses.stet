@@ -8,7 +8,13 @@ pub type BalancedDay { date: time.Date, areas: List<Area>, positions: Map<Id, Si
     position < @areas.size and @areas[position].zones.has(zone)
   }
 
+  claim every position, area in @areas {
+    every zone in area.zones { @positions.get(zone) == some(position) }
+  }
+
 pub fn BalancedDay.new(date: time.Date, take balanced: List<Area>) -> BalancedDay {
+  proved require every zone: Id { balanced.count(area => area.zones.has(zone)) <= 1 }
+
   positions = areas.positions_by_zone(balanced)
   BalancedDay { date, areas: balanced, positions }
 }
@@ -19,6 +25,12 @@ fn BalancedDay.area_of(self, zone: Id) -> read Area? { @areas[try @positions.get
 fn BalancedDay.touching(self, zones: [Id]) -> List<Area> {
   claim every area in result {
     @areas.has(area) and any zone in zones { area.zones.has(zone) }
+  }
+
+  claim every area in @areas {
+    every zone in zones {
+      if area.zones.has(zone) { result.has(area) }
+    }
   }
 
   Set.of(zones.filter_map(zone => @positions.get(zone))).map(position => copy @areas[position])
@@ -50,6 +62,15 @@ spec fn LossDay.may_go_on(self, history: [BalancedDay]) -> Bool {
   any age, day in history {
     day.date == @date and any zone in @area.zones {
       every later in 0..age { history[later].leaves_in_doubt(zone) }
+    }
+  }
+}
+
+// Whether the zone was in the network on each of the latest days, and was balanced on none of them.
+spec fn is_never_balanced(zone: Id, history: [BalancedDay], day_count: Int) -> Bool {
+  every age, day in history {
+    if age < day_count {
+      any area in day.areas { area.zones.has(zone) and area.verdict is not :balanced }
     }
   }
 }
@@ -141,6 +162,16 @@ fn candidates(history: [BalancedDay], min_days: Int) -> List<Candidate> {
 fn current_run(history: [BalancedDay], zones: [Id]) -> List<LossDay> {
   claim every day in result {
     day.is_from(history) and day.is_loss_within(zones) and day.may_go_on(history)
+  }
+
+  // Only a balanced day ends a run. One that's unknown or has a surplus never does.
+  claim every age, day in history {
+    every area in day.areas {
+      loss = LossDay { date: day.date, area }
+      every zone in area.zones {
+        if loss.is_loss_within(zones) and is_never_balanced(zone, history, age) { result.has(loss) }
+      }
+    }
   }
 
   inside = Set.of(zones)

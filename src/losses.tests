@@ -107,6 +107,13 @@ test "a day with no readings changes no persistent loss" (
   expect persistent(days, min_days) == without
 }
 
+test "a surplus counts just as an unknown day does" (drawn: DrawnDays, min_days: MinDays) {
+  days = spelled(drawn)
+  as_unknown = days.map(day => day.replace("-", "?"))
+  expect persistent(days.map(day => day[..]), min_days)
+    == persistent(as_unknown.map(day => day[..]), min_days)
+}
+
 test "nothing before a day on which every zone was sound changes a persistent loss" (
   later: DrawnDays,
   earlier: DrawnDays,

@@ -37,13 +37,22 @@ fn loss_report(state: State, date: time.Date, day_count: DayCount) -> LossReport
 
   views = losses.find(history, min_days).map(loss => loss_view(loss, idle))
 
-  // Without these, a camp whose meters had all failed would seem to have no losses.
-  unjudged = areas.balance(latest).filter(area => area.verdict is :unknown)
   LossReport {
     date,
     losses: views.sorted_by(view => -view.unexplained_liters),
-    unjudged_zones: unjudged.flat_map(area => area.zones),
+    unjudged_zones: unjudged_zones(areas.balance(latest)),
   }
+}
+
+// Without these, a camp whose meters had all failed would seem to have no losses.
+fn unjudged_zones(balanced: [Area]) -> List<Id> {
+  // A zone passes for checked just when its area was found to be balanced or to lose water.
+  claim every zone: Id {
+    result.has(zone)
+      == balanced.any(area => area.zones.has(zone) and area.verdict is not :balanced | :loss)
+  }
+
+  balanced.filter(area => area.verdict is :unknown).flat_map(area => area.zones)
 }
 
 fn loss_view(loss: PersistentLoss, idle: Map<time.Date, List<MeterDay>>) -> LossView {
