@@ -46,12 +46,13 @@ spec fn LossDay.is_loss_within(self, zones: [Id]) -> Bool {
   @area.verdict is :loss and every zone in @area.zones { zones.has(zone) }
 }
 
-// Whether the zone may have leaked on this day: its area lost water or couldn't be judged, or it
-// shared a difference with other zones, whose tolerance could hide its leak.
+// Whether the zone may have leaked on this day: its area lost water, was measured wrongly or
+// couldn't be judged, or it shared a difference with other zones, whose tolerance could hide a
+// leak.
 spec fn BalancedDay.leaves_in_doubt(self, zone: Id) -> Bool {
   any area in @areas {
     area.zones.has(zone)
-      and (area.verdict is :loss | :unknown
+      and (area.verdict is :loss | :surplus | :unknown
         or (area.balance.inflow > area.balance.outflow + area.balance.storage_change
           and any other in area.zones { other != zone }))
   }
@@ -71,6 +72,17 @@ spec fn is_never_balanced(zone: Id, history: [BalancedDay], day_count: Int) -> B
   every age, day in history {
     if age < day_count {
       any area in day.areas { area.zones.has(zone) and area.verdict is not :balanced }
+    }
+  }
+}
+
+// Whether the run has each of one day's losses within these zones, unless all of that loss's zones
+// have since been balanced or left the network.
+spec fn has_lasting_losses(run: [LossDay], zones: [Id], history: [BalancedDay], age: Int) -> Bool {
+  history.get(age) is some(day) and every area in day.areas {
+    loss = LossDay { date: day.date, area }
+    every zone in area.zones {
+      if loss.is_loss_within(zones) and is_never_balanced(zone, history, age) { run.has(loss) }
     }
   }
 }
@@ -165,14 +177,7 @@ fn current_run(history: [BalancedDay], zones: [Id]) -> List<LossDay> {
   }
 
   // Only a balanced day ends a run. One that's unknown or has a surplus never does.
-  claim every age, day in history {
-    every area in day.areas {
-      loss = LossDay { date: day.date, area }
-      every zone in area.zones {
-        if loss.is_loss_within(zones) and is_never_balanced(zone, history, age) { result.has(loss) }
-      }
-    }
-  }
+  claim every age in 0..history.size { has_lasting_losses(result, zones, history, age) }
 
   inside = Set.of(zones)
   var run = List<LossDay>(), suspects = copy zones
@@ -185,14 +190,44 @@ fn current_run(history: [BalancedDay], zones: [Id]) -> List<LossDay> {
       zones.has(zone) and every later in 0..age { history[later].leaves_in_doubt(zone) }
     }
 
+    invariant every zone in zones {
+      if is_never_balanced(zone, history, age) { suspects.has(zone) }
+    }
+
+    invariant every done in 0..age { has_lasting_losses(run, zones, history, done) }
+
     suspects.retain(zone => day.area_of(zone) is some(area) and not clears(area, inside))
+    prove every zone in zones {
+      every older in age..history.size {
+        if older > age and is_never_balanced(zone, history, older) { suspects.has(zone) }
+      }
+    }
+
+    prove every area in day.areas {
+      every zone in area.zones {
+        if area.verdict is :loss and zones.has(zone) and is_never_balanced(zone, history, age) {
+          suspects.has(zone)
+        }
+      }
+    }
+
     if suspects.is_empty() { break }
 
-    for area in day.touching(suspects) {
+    spec before = run
+    touched = day.touching(suspects)
+    for at, area in touched {
+      invariant every kept in before { run.has(kept) }
+      invariant every done in touched[..at] {
+        loss = LossDay { date: day.date, area: done }
+        if loss.is_loss_within(zones) { run.has(loss) }
+      }
+
       if area.verdict is :loss and is_within(area, inside) {
         run.push(LossDay { date: day.date, area })
       }
     }
+
+    prove has_lasting_losses(run, zones, history, age)
   }
 
   run
@@ -203,6 +238,5 @@ fn is_within(area: Area, zones: Set<Id>) -> Bool { area.zones.all(zone => zones.
 // A larger area's tolerance can hide a small zone's leak, so it only clears one if nothing is
 // missing.
 fn clears(area: Area, zones: Set<Id>) -> Bool {
-  area.verdict is :balanced | :surplus
-    and (is_within(area, zones) or area.balance.unexplained() <= 0)
+  area.verdict is :balanced and (is_within(area, zones) or area.balance.unexplained() <= 0)
 }

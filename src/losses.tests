@@ -119,7 +119,7 @@ test "nothing before a day on which every zone was sound changes a persistent lo
   earlier: DrawnDays,
   min_days: MinDays,
 ) {
-  texts = spelled(later) + ["a= b~ c-"] + spelled(earlier)
+  texts = spelled(later) + ["a= b~ c="] + spelled(earlier)
   days = texts.map(text => text[..])
   expect persistent(days, min_days) == persistent(days[..later.size], min_days)
 }

@@ -16,8 +16,7 @@ fn is_inside(word: Str, zones: Str) -> Bool { zones_of(word).bytes.all(zone => z
 // Whether this day finds one of a run's zones sound.
 fn is_sound(day: Str, zone: u8, zones: Str) -> Bool {
   day.words().any(word => {
-    word.bytes.has(zone)
-      and (word.has('=') or word.has('-') or (word.has('~') and is_inside(word, zones)))
+    word.bytes.has(zone) and (word.has('=') or (word.has('~') and is_inside(word, zones)))
   })
 }
 

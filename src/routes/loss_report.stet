@@ -52,7 +52,7 @@ fn unjudged_zones(balanced: [Area]) -> List<Id> {
       == balanced.any(area => area.zones.has(zone) and area.verdict is not :balanced | :loss)
   }
 
-  balanced.filter(area => area.verdict is :unknown).flat_map(area => area.zones)
+  balanced.filter(area => area.verdict is :surplus | :unknown).flat_map(area => area.zones)
 }
 
 fn loss_view(loss: PersistentLoss, idle: Map<time.Date, List<MeterDay>>) -> LossView {
