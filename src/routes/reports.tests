@@ -1,6 +1,6 @@
 import server/scenarios
 import /src/fixtures { line_camp, put_readings, readings_of, small_camp_json }
-import /src/network { LossRule, Meter, Network }
+import /src/network { LossRule, Meter, Network, Tank }
 import /src/scenes {
   area_summary, engineer, post_days, post_daily_flows, post_march, since_march, with_small_camp,
 }
@@ -447,5 +447,41 @@ test "a surplus that a leaking zone shares with its neighbor doesn't clear the l
     post_stuck_inlet()
     expect engineer().put("/faults/trunk/2026-03-04", `{"last_day":"2026-03-04"}`).status() == 204
     expect loss_summary("2026-03-04") == "[station 3 90000 1-3] unjudged [station, east]"
+  })
+}
+
+// The one loss on 2026-03-03, which has lasted three days: its zones, its liters, and its idle and
+// unchecked meters.
+fn named_meters() -> Text {
+  reply = engineer().get("/losses?date=2026-03-03")
+  expect reply.int_at("losses.size") == 1 and reply.int_at("losses.0.days_with_loss") == 3
+  ["zones", "unexplained_liters", "idle_meters", "unchecked_meters"]
+    .map(field => reply.json_at("losses.0.{field}"))
+    .join(" ")
+}
+
+test "a loss names the meter between it and a zone with a silent tank" {
+  (silent, trunk, blamed) = each(("east", 30_000, "station"), ("station", 90_000, "east"))
+  var camp = line_camp()
+  camp.tanks = [Tank { ..fixtures.small_camp().tanks[0], zone: silent }]
+  since_march(camp, () => {
+    for (meter, liters) in [("bore", 60_000), ("trunk", trunk), ("taps", 60_000)] {
+      post_march(meter, [liters; 3])
+    }
+
+    expect named_meters() == "[\"{blamed}\"] 90000 [] [\"trunk\"]"
+  })
+}
+
+test "a loss names the meter from a large zone that has as much water to spare" {
+  (to_outlet, unchecked) = each((582_000, `["trunk"]`), (571_200, "[]"))
+  var camp = line_camp()
+  camp.outlets = ["hospital"]
+  camp.meters.push(Meter { id: "ward", from: "station", to: "hospital" })
+  since_march(camp, () => {
+    counts = [("bore", 600_000), ("trunk", 30_000), ("taps", 24_000), ("ward", to_outlet)]
+    for (meter, liters) in counts { post_march(meter, [liters; 3]) }
+
+    expect named_meters() == `["east"] 18000 [] ` + unchecked
   })
 }
