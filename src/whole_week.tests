@@ -173,6 +173,25 @@ fn Camp.spelled(self, day: Int) -> Text {
   words.join(" ")
 }
 
+fn Camp.verdict_at(self, place: Str, day: Int) -> Text? {
+  @verdict(@account(try @areas(day).first_where(area => holds(area, place)), day))
+}
+
+// Here no meter is idle and no judged area has water to spare, so only an unknown one leaves a
+// meter unchecked.
+fn Camp.unchecked_meters(self, zones: Str, day: Int) -> List<Text> {
+  @pipes.filter_map(pipe => {
+    is_unchecked = [(pipe.from, pipe.to), (pipe.to, pipe.from)].any(((inside, outside)) => {
+      holds(zones, inside)
+        and not holds(zones, outside)
+        and @verdict_at(inside, day) == "loss"
+        and @verdict_at(outside, day) == "unknown"
+    })
+
+    if is_unchecked and pipe.meter.works(day) { some(copy pipe.meter.id) } else { none }
+  })
+}
+
 fn Camp.check_losses(self, day: Int, period: Int) {
   reply = engineer().get("/losses?date={date_of(day)}&days={period}")
   history = List.filled_by(min(period, day + 1), age => @spelled(day - age))
@@ -186,6 +205,7 @@ fn Camp.check_losses(self, day: Int, period: Int) {
       .put("last_day", date_of(days[days.size - 1]))
       .put("unexplained_liters", liters)
       .put("idle_meters", List<Text>())
+      .put("unchecked_meters", @unchecked_meters(run.zones, days[days.size - 1]))
     (liters, view.finish())
   })
 

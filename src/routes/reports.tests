@@ -1,6 +1,6 @@
 import server/scenarios
 import /src/fixtures { line_camp, put_readings, readings_of, small_camp_json }
-import /src/network { LossRule, Meter, Network, Tank }
+import /src/network { LossRule, Meter, Network, Percent, Tank }
 import /src/scenes {
   area_summary, engineer, post_days, post_daily_flows, post_march, since_march, with_small_camp,
 }
@@ -484,4 +484,28 @@ test "a loss names the meter from a large zone that has as much water to spare" 
 
     expect named_meters() == `["east"] 18000 [] ` + unchecked
   })
+}
+
+test "where nothing leaks, a loss names the meter between zones that miscounted" (
+  taps: Taps,
+  counted: u8,
+  percent: Percent,
+  silent_tank: ZoneNumber?,
+) {
+  wrong = Id(each("inlet-1", "inlet-2"))
+  day = fixtures.date("2027-02-11")
+  var state = camp_with(taps, [1, 1], silent_inlet: if wrong == "inlet-1" { 1 } else { 2 })
+  put_readings(edit state, :meter, wrong, readings_of([(1440, 0), (2880, counted)]))
+
+  var camp = state.network_on(day) else panic("no network")
+  camp.loss_rule = LossRule { percent, liters: 0, days: 1 }
+  if silent_tank is some(zone) {
+    camp.tanks = [Tank { ..fixtures.small_camp().tanks[0], zone: "zone-{zone}" }]
+  }
+
+  state.networks.put(day, camp)
+  report = json.parse(json.encode(loss_report(state, day, 1)))
+  for view in report.at("losses").items() {
+    expect view.at("unchecked_meters").decode<List<Id>>().has(wrong)
+  }
 }
