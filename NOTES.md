@@ -1,8 +1,6 @@
 # Notes
 
 ## Open questions
-- Should a loss be shown next to an area that's `unknown`? The meter between them can't be checked that day, so if it miscounts, a sound zone looks leaky, which strains rules 3 and 4. A real leak gives the same readings. For now the meter is believed unless it counted nothing into that area, since doubting it would let one silent sensor hide every leak next to it. A third way is to show the loss, and name the unchecked meter with it.
-- Should a small zone's loss be shown when a larger neighbor has even more water to spare, within its tolerance? A loss of 5,000 liters is merged away if the neighbor has 5,000 extra or a surplus, but not if it has 8,000 extra and is balanced, though the meter between them may be just as wrong (rule 3). Merging then too would let a large station's small, steady error hide its neighbors' leaks for good.
 - Should a district's meter that comes straight from a source be believed? No zone's balance checks it, so one that's swapped for a higher total makes a short district `met` (rule 5). `max_liters_per_hour` catches a large jump, and could be made compulsory for such meters.
 - Do any meters count in whole cubic meters, and post often? Hours of supply count only the intervals in which a total rose, so 3,000 liters an hour all day, posted each minute, shows as 1.2 hours. Bridging short pauses would mend that, but would overstate a supply that really stops and starts.
 
@@ -17,6 +15,7 @@
 8. A district is never shown as having had enough on the strength of liters that its area's surplus puts in doubt.
 9. No day's flow or storage is interpolated from a reading taken on a day for which that sensor is reported faulty.
 10. A day with a surplus never ends a run of losses, and its zones are never shown as checked.
+11. A loss always names each meter that's unchecked, as README.md describes that.
 
 ## Other rules
 The owner has decided these:
@@ -25,6 +24,7 @@ The owner has decided these:
 - A persistent loss is more than 10% of an area's water and more than 500 liters, on 3 days with no sound day between them. Engineers can set all three numbers.
 - A day that's `unknown` doesn't end a run of bad days, and doesn't add to it either. In a run of losses, a `surplus` day counts the same way, whether the zone stood alone or was merged. Otherwise a broken meter would clear an alarm.
 - A district's meter is believed when it posts the same total all day, since doubting it would hide a district that was cut off. If it's really stuck, the district seems dry and its zone leaky until an engineer reports the fault. The loss report names such meters.
+- A loss is shown even if a neighboring area is `unknown`, or is balanced with even more water to spare, since a real leak gives the same readings as a wrong meter between them. The loss names that meter as unchecked.
 - A day begins at midnight in UTC+3, which Jordan has kept all year since 2022.
 - Engineers may do everything, and issue the keys. Coordinators read, drivers post deliveries, and a sensor posts its own readings.
 

@@ -3,7 +3,11 @@ import time
 import ./areas { Area }
 import ./network { Id }
 
-pub type BalancedDay { date: time.Date, areas: List<Area>, positions: Map<Id, Size> }
+pub type BalancedDay {
+  pub readonly date: time.Date,
+  pub readonly areas: List<Area>,
+  positions: Map<Id, Size>,
+}
   claim every zone, position in @positions {
     position < @areas.size and @areas[position].zones.has(zone)
   }
@@ -19,7 +23,7 @@ pub fn BalancedDay.new(date: time.Date, take balanced: List<Area>) -> BalancedDa
   BalancedDay { date, areas: balanced, positions }
 }
 
-fn BalancedDay.area_of(self, zone: Id) -> read Area? { @areas[try @positions.get(zone)] }
+pub fn BalancedDay.area_of(self, zone: Id) -> read Area? { @areas[try @positions.get(zone)] }
 
 // The areas that have any of these zones. A zone may not have existed on this day.
 fn BalancedDay.touching(self, zones: [Id]) -> List<Area> {

@@ -13,6 +13,7 @@ data LossView {
   last_day: time.Date,
   unexplained_liters: Int,
   idle_meters: List<Id>,
+  unchecked_meters: List<Id>,
 }
 
 fn show_losses(_: Reader, request: Request, period: Period) -> LossReport {
@@ -27,15 +28,19 @@ fn loss_report(state: State, date: time.Date, day_count: DayCount) -> LossReport
     fail refusals.invalid("days", "must be at least the {min_days} that a loss takes to persist")
   }
 
-  var history = List<BalancedDay>(), idle = Map<time.Date, List<MeterDay>>()
+  var history = List<BalancedDay>(), nameable = Map<time.Date, List<MeterDay>>()
   for age in 0..day_count {
     day = calendar.plus_days(date, -age)
     measured = gather.survey_on(state, day) else break
     history.push(BalancedDay(day, areas.balance(measured)))
-    idle[day] = measured.meters.filter(meter => meter.flow is :known(0))
+
+    // A loss can name no other meter, and a year of them all would take much memory.
+    nameable[day] = measured.meters.filter(meter => {
+      meter.flow is :known(0) or (meter.from, meter.to) is (:zone(_), :zone(_))
+    })
   }
 
-  views = losses.find(history, min_days).map(loss => loss_view(loss, idle))
+  views = losses.find(history, min_days).map(loss => loss_view(loss, history, nameable))
 
   LossReport {
     date,
@@ -55,19 +60,35 @@ fn unjudged_zones(balanced: [Area]) -> List<Id> {
   balanced.filter(area => area.verdict is :surplus | :unknown).flat_map(area => area.zones)
 }
 
-fn loss_view(loss: PersistentLoss, idle: Map<time.Date, List<MeterDay>>) -> LossView {
-  // It names only meters that could have let water out of these zones.
+fn loss_view(
+  loss: PersistentLoss,
+  history: [BalancedDay],
+  nameable: Map<time.Date, List<MeterDay>>,
+) -> LossView {
+  // Its idle meters counted nothing, and could have let water out of these zones.
   claim every id in result.idle_meters {
-    idle.get(result.last_day) is some(meters) and any meter in meters {
-      meter.id == id and ledger.enters(meter.to, meter.from, result.zones)
+    nameable.get(result.last_day) is some(meters) and any meter in meters {
+      meter.id == id
+        and meter.flow is :known(0)
+        and ledger.enters(meter.to, meter.from, result.zones)
     }
+  }
+
+  // It names just the meters that were unchecked on its last day.
+  claim nameable.get(result.last_day) is some(meters) and any day in history {
+    day.date == result.last_day
+      and result.unchecked_meters == unchecked.meter_ids(meters, result.zones, day)
   }
 
   latest = loss.days.first() else panic("a persistent loss has a day")
   earliest = loss.days.last() else panic("a persistent loss has a day")
+  meters = nameable.get(latest.date) else panic("a loss is on a day that was surveyed")
+  balanced = history.first_where(day => day.date == latest.date)
+    else panic("a loss is on a day that was balanced")
 
   // A district has no balance to check its meter against, so someone has to go and look.
-  idle_meters = (idle.get(latest.date) else panic("a loss is on a day that was surveyed"))
+  idle_meters = meters
+    .filter(meter => meter.flow is :known(0))
     .filter(meter => meter.from is :zone(zone) and loss.zones.has(zone))
     .filter(meter => not (meter.to is :zone(zone) and loss.zones.has(zone)))
     .map(meter => copy meter.id)
@@ -79,5 +100,6 @@ fn loss_view(loss: PersistentLoss, idle: Map<time.Date, List<MeterDay>>) -> Loss
     last_day: latest.date,
     unexplained_liters: loss.liters(),
     idle_meters,
+    unchecked_meters: unchecked.meter_ids(meters, loss.zones, balanced),
   }
 }

@@ -15,6 +15,7 @@ import /src/network { District, Id, Liters }
 import /src/state { State, database }
 import /src/supply_hours
 import /src/survey { MeterDay, Survey }
+import /src/unchecked
 import ./refusals
 import ../gather
 

@@ -342,6 +342,7 @@ test "a leak is reported from its third day until it's mended" {
         last_day: fixtures.date("2027-02-22"),
         unexplained_liters: 60_000,
         idle_meters: [],
+        unchecked_meters: [],
       },
     ]
 
@@ -504,8 +505,22 @@ test "where nothing leaks, a loss names the meter between zones that miscounted"
   }
 
   state.networks.put(day, camp)
-  report = json.parse(json.encode(loss_report(state, day, 1)))
-  for view in report.at("losses").items() {
-    expect view.at("unchecked_meters").decode<List<Id>>().has(wrong)
-  }
+  for view in loss_report(state, day, 1).losses { expect view.unchecked_meters.has(wrong) }
+}
+
+test "an idle meter out of a loss can be unchecked too, but not an idle one into it" {
+  var camp = line_camp()
+  camp.meters.push(Meter { id: "back", from: "east", to: "station" })
+  camp.meters.push(Meter { id: "bore-2", from: "well", to: "east" })
+  camp.meters.push(Meter { id: "bypass", from: "station", to: "east" })
+  since_march(camp, () => {
+    for meter in ["trunk", "back"] { post_march(meter, [0; 3]) }
+    counts = [("bore", 7_000), ("bypass", 1_000), ("bore-2", 600_000), ("taps", 613_000)]
+    for (meter, liters) in counts { post_march(meter, [liters; 3]) }
+
+    expect named_meters() == `["station"] 18000 ["trunk"] ["trunk","bypass"]`
+
+    // Every meter is silent by now, and the list goes by the loss's last day.
+    expect loss_views("date=2026-03-05")[0].unchecked_meters == ["trunk", "bypass"]
+  })
 }
