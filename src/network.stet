@@ -13,6 +13,7 @@ pub type Millimeters = Int where 0 <= it <= 1_000_000
 pub type Population = Int where 1 <= it <= 10_000_000
 pub type Target = Int where 1 <= it <= 10_000
 pub type GapMinutes = Int where 1 <= it <= 2_880
+pub type PauseMinutes = Int where 0 <= it <= 120
 pub type Percent = Int where 0 <= it <= 100
 pub type PersistentDays = Int where 1 <= it <= 30
 
@@ -44,6 +45,7 @@ pub data Meter {
   to: Id,
   max_gap_minutes: GapMinutes = 360,
   max_liters_per_hour: Liters? = none,
+  max_pause_minutes: PauseMinutes = 0,
 }
 
 // How much a tank holds at one level.

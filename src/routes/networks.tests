@@ -39,3 +39,28 @@ test "a flawed network is refused, and the reply names the field" {
     }
   })
 }
+
+fn with_max_pause(minutes: Str) -> Text {
+  small_camp_json.replace(`"id": "taps-1"`, `"id": "taps-1", "max_pause_minutes": ` + minutes)
+}
+
+fn saved_max_pauses() -> List<Int> {
+  reply = engineer().get("/networks/2027-02-01")
+  List.filled_by(4, at => reply.int_at("meters.{at}.max_pause_minutes"))
+}
+
+test "a meter's longest pause is a whole number of minutes up to 120, and 0 unless it's given" {
+  with_small_camp(() => {
+    expect saved_max_pauses() == [0, 0, 0, 0]
+    expect engineer().put("/networks/2027-02-01", with_max_pause("120")).status() == 204
+    for wrong in ["121", "-1", "1.5", `"5"`, "null"] {
+      reply = engineer().put("/networks/2027-02-01", with_max_pause(wrong))
+      expect reply.status() == 400
+      expect reply.text_at("field") == "meters[2].max_pause_minutes"
+    }
+
+    kill()
+    start([])
+    expect saved_max_pauses() == [0, 0, 120, 0]
+  })
+}
