@@ -2,7 +2,6 @@
 
 ## Open questions
 - Should a district's meter that comes straight from a source be believed? No zone's balance checks it, so one that's swapped for a higher total makes a short district `met` (rule 5). `max_liters_per_hour` catches a large jump, and could be made compulsory for such meters.
-- Do any meters count in whole cubic meters, and post often? Hours of supply count only the intervals in which a total rose, so 3,000 liters an hour all day, posted each minute, shows as 1.2 hours. Bridging short pauses would mend that, but would overstate a supply that really stops and starts.
 
 ## Rules that must always hold
 1. In every zone, inflow equals outflow plus storage change plus unexplained difference, in whole liters. Zones that are merged share one such balance.
@@ -43,7 +42,9 @@ The rest:
 - Several zones share a persistent loss if they lost water as one area on some day of its run. If a zone's last 3 losses (the rule's days) all still count, and no area got any of them, the zones of those days share one too.
 - Runs of days follow ids, so a zone or district whose borders change should get a new id.
 - Only posted deliveries count. A load that nobody posts looks like a loss where it was filled, and a shortage where it went.
-- Hours of supply are the time for which any meter into the district was rising. Trucks add none. They're left out if a total rose between readings more than 75 minutes apart.
+- Hours of supply are the time for which any meter into the district was rising, or in a pause that counts. Trucks add none. They're left out if a total rose, in any part of that day, between readings more than 75 minutes apart.
+- A pause that crosses midnight is judged by its whole length, against the `max_pause_minutes` in effect on the day that's reported. One that only begins or ends at midnight doesn't cross it.
+- A standstill next to a fall isn't a pause, and nor is one whose next rise hasn't been posted yet.
 - A district's share is of that day's new water, so shares can add up to over 100% while tanks are drawn down.
 - A shortfall is counted back for 366 days at most, and then has `may_be_longer`.
 - A batch of readings is saved whole or not at all. A time before 2000, or over 10 minutes ahead, is refused.

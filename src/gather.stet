@@ -70,7 +70,7 @@ fn measure<T: Owned>(
 }
 
 // Adds up to two readings on each side of a day's own, which is all that alignment needs.
-pub fn with_neighbors(
+fn with_neighbors(
   state: State,
   kind: SensorKind,
   id: Id,
@@ -105,4 +105,20 @@ pub fn with_neighbors(
   }
 
   earlier + own + later
+}
+
+// Returns the readings that a meter's hours of supply on a day go by. A pause may reach into the
+// day on either side, and the rise beyond it may be from or to a reading that's further off still.
+pub fn readings_for_hours(state: State, meter: Meter, day: time.Date) -> List<Reading> {
+  id = meter.id
+  if meter.max_pause_minutes == 0 {
+    return with_neighbors(state, :meter, id, day, state.series(:meter, id, day).readings)
+  }
+
+  (previous, next) = (calendar.plus_days(day, -1), calendar.plus_days(day, 1))
+  var readings = List<Reading>()
+  if state.reading_before(:meter, id, previous) is some(far) { readings.push(far) }
+  for near in [previous, day, next] { readings.extend(state.series(:meter, id, near).readings) }
+  if state.reading_after(:meter, id, next) is some(far) { readings.push(far) }
+  readings
 }

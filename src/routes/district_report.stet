@@ -128,11 +128,16 @@ fn standings_until_met(
 fn hours_of_supply(state: State, measured: Survey, supply: Supply, day: time.Date) -> Hours? {
   if not supply.is_complete { return none }
 
-  readings = measured.network.meters.filter(meter => meter.to == supply.district.id).map(meter => {
-    own = state.series(:meter, meter.id, day)
-    gather.with_neighbors(state, :meter, meter.id, day, own.readings)
-  })
+  var spans = List<supply_hours.Span>()
+  for meter in measured.network.meters {
+    if meter.to != supply.district.id { continue }
 
-  flowing = try supply_hours.time_flowing(readings, day)
+    readings = gather.readings_for_hours(state, meter, day)
+    spans.append(try supply_hours.flow_spans(readings, day, meter.max_pause_minutes, other => {
+      state.is_faulty(meter.id, other)
+    }))
+  }
+
+  flowing = supply_hours.time_flowing(spans, day)
   Hours.units(flowing.ms() * 100 / 1h.ms())
 }
