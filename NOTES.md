@@ -1,7 +1,7 @@
 # Notes
 
 ## Open questions
-- Should a district's meter that comes straight from a source be believed? No zone's balance checks it, so one that's swapped for a higher total makes a short district `met` (rule 5). `max_liters_per_hour` catches a large jump, and could be made compulsory for such meters.
+None.
 
 ## Rules that must always hold
 1. In every zone, inflow equals outflow plus storage change plus unexplained difference, in whole liters. Zones that are merged share one such balance.
@@ -23,6 +23,7 @@ The owner has decided these:
 - A persistent loss is more than 10% of an area's water and more than 500 liters, on 3 days with no sound day between them. Engineers can set all three numbers.
 - A day that's `unknown` doesn't end a run of bad days, and doesn't add to it either. In a run of losses, a `surplus` day counts the same way, whether the zone stood alone or was merged. Otherwise a broken meter would clear an alarm.
 - A district's meter is believed when it posts the same total all day, since doubting it would hide a district that was cut off. If it's really stuck, the district seems dry and its zone leaky until an engineer reports the fault. The loss report names such meters.
+- A district's meter that comes straight from a source is believed, though no zone's balance checks it, and its `max_liters_per_hour` is optional.
 - A loss is shown even if a neighboring area is `unknown`, or is balanced with even more water to spare, since a real leak gives the same readings as a wrong meter between them. The loss names that meter as unchecked.
 - A day begins at midnight in UTC+3, which Jordan has kept all year since 2022.
 - Engineers may do everything, and issue the keys. Coordinators read, drivers post deliveries, and a sensor posts its own readings.
