@@ -68,7 +68,10 @@ def network(zones):
         described["zones"].append(name)
         described["districts"].append({"id": district, "population": 4000 if zone == zones - 1 else 2000})
         described["meters"].append({"id": f"inlet-{zone}", "from": parent, "to": name})
-        described["meters"] += [{"id": f"tap-{zone}-{tap}", "from": name, "to": district} for tap in range(TAPS)]
+        described["meters"] += [
+            {"id": f"tap-{zone}-{tap}", "from": name, "to": district, "max_pause_minutes": 40 * tap}
+            for tap in range(TAPS)
+        ]
         described["tanks"] += [{"id": tank, "zone": name, "calibration": calibration} for tank in tanks_of(zone)]
     return described
 

@@ -53,6 +53,39 @@ test "each day gets its part of a pause across midnight, unless the other is rep
   })
 }
 
+test "a pause that only begins or ends at midnight counts next to a faulty day" {
+  steps_at = each(0, 1)
+  since_march(camp_with(19), () => {
+    post_dial(minute => (minute + 20 - steps_at) / 20)
+    for day in ["2026-03-01", "2026-03-03"] { report_faulty("taps", day) }
+    expect hours_on("2026-03-02") == "24.00"
+  })
+}
+
+test "each day judges a pause across midnight by its own network" {
+  since_march(camp_with(0), () => {
+    post_dial(minute => (minute + 10) / 20)
+    expect engineer().put("/networks/2026-03-02", json.encode(camp_with(19))).status() == 204
+    expect (hours_on("2026-03-01"), hours_on("2026-03-02")) == ("1.20", "24.00")
+  })
+}
+
+test "a pause may follow a rise from a reading that's a week old" {
+  since_march(camp_with(60), () => {
+    for (at, total) in [
+      ("01T12:00", 0),
+      ("08T23:30", 1),
+      ("09T00:15", 1),
+      ("09T00:30", 2),
+      ("10T00:00", 2),
+    ] {
+      post_evenly("/meters/taps/readings", "total_liters", "2026-03-{at}", 1m, [total])
+    }
+
+    expect hours_on("2026-03-09") == "0.50"
+  })
+}
+
 // The next test draws a week of readings, and asks of each minute whether water flowed in it. Time
 // is in minutes from the start of 2026-03-01, and goes in ticks so that many cases are ties.
 const tick = 5
