@@ -15,6 +15,9 @@ None.
 9. No day's flow or storage is interpolated from a reading taken on a day for which that sensor is reported faulty.
 10. A day with a surplus never ends a run of losses, and its zones are never shown as checked.
 11. A loss always names each meter that's unchecked, as README.md describes that.
+12. In a period's report, each zone's day is in exactly one row, and each row's inflow equals outflow plus storage change plus unexplained difference.
+13. In a period's report, an unmeasured day never makes a row look leaky or a district look short, and a good day never reduces a shortfall.
+14. If nothing leaks, one wrong meter between zones never makes a period's row a `loss`.
 
 ## Other rules
 The owner has decided these:
@@ -48,6 +51,10 @@ The rest:
 - A standstill next to a fall isn't a pause, and nor is one whose next rise hasn't been posted yet.
 - A district's share is of that day's new water, so shares can add up to over 100% while tanks are drawn down.
 - A shortfall is counted back for 366 days at most, and then has `may_be_longer`.
+- In a period's `shortfall_liters`, a `below` day lacks what all its liters, doubtful ones included, leave of its target. Such a day is short whatever flowed, so it counts even if it isn't among the `days_measured`.
+- A period's water is worked out for each judged day and then summed, so a tank that falls on one day and refills on the next still adds its fall.
+- A period's meters are followed by id, even if a new network moves or reverses one.
+- A period whose `to` hasn't ended is refused for its `to`, even if it's also reversed or too long.
 - A batch of readings is saved whole or not at all. A time before 2000, or over 10 minutes ahead, is refused.
 - Tickets are unique across the camp. A void ticket stays used, so a corrected delivery needs a new one.
 - A place can't be removed, or change its kind, for a day on which a delivery that isn't void used it.
