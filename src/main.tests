@@ -4,13 +4,14 @@ import server/access_test { Customer }
 import server/request_search
 import server/scenarios { TestClient, anonymous }
 import server/two_worlds
-import ./scenes { engineer, key_holder, post_days, with_small_camp }
+import ./scenes { engineer, key_holder, post_days, with_new_camp, with_small_camp }
 
 // Each route, with the role besides engineer that may call it.
 const routes: List<(Text, Text, Text)> = [
   ("GET", "/balance", "coordinator"),
   ("GET", "/districts", "coordinator"),
   ("GET", "/losses", "coordinator"),
+  ("GET", "/period?from=2027-02-01&to=2027-02-07", "coordinator"),
   ("GET", "/networks", "coordinator"),
   ("GET", "/networks/2027-02-01", "coordinator"),
   ("GET", "/meters/bore/readings", "coordinator"),
@@ -56,9 +57,11 @@ fn driver_and_logger() -> List<TestClient> {
   ]
 }
 
+// This camp has one day to report on. A longer report may be paused for a time slice in just one of
+// the worlds, and their clocks, and so their `date` headers, then differ by that millisecond.
 test "only an engineer can tell who has a key" with scenarios {
   set_time_limit(5m)
-  two_worlds.run(with_small_camp, worlds => {
+  two_worlds.run(with_new_camp, worlds => {
     omar = key_holder(`{"name":"omar","role":"coordinator"}`)
     _ = worlds.secretly(
       owner: engineer(),

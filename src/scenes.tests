@@ -27,6 +27,9 @@ fn with_network(first_day: Str, network_json: Str, scene: fn()) {
 // Runs a scene on a server that has had the small camp's network since 2027-02-01.
 pub fn with_small_camp(scene: fn()) { with_network("2027-02-01", small_camp_json, scene) }
 
+// The same, where the network's first day was yesterday.
+pub fn with_new_camp(scene: fn()) { with_network("2027-02-28", small_camp_json, scene) }
+
 // Runs a scene on a server that has had this network since 2026-03-01.
 pub fn since_march(network: Network, scene: fn()) {
   with_network("2026-03-01", json.encode(network), scene)

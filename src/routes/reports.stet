@@ -19,7 +19,7 @@ import /src/unchecked
 import ./refusals
 import ../gather
 
-part district_report, loss_report
+part district_report, loss_report, period_report
 
 // How far back one report looks, which bounds its work.
 const max_days = 366
@@ -30,6 +30,7 @@ pub fn add_routes(edit router: http.Router<Text>) {
     group.read("GET /balance", show_balance)
     group.read("GET /districts", show_districts)
     group.read("GET /losses", show_losses)
+    group.read("GET /period", show_period)
   })
 }
 

@@ -1,0 +1,54 @@
+// A week, a month or any other run of days, added up from what the daily reports say.
+part of reports
+
+data Between is http.Query { from: Day, to: Day }
+
+data PeriodReport is Json { from: time.Date, to: time.Date, camp: CampTotal }
+
+data CampTotal {
+  supply_liters: Int,
+  to_districts_liters: Int,
+  to_outlets_liters: Int,
+  on_trucks_change_liters: Int,
+  storage_change_liters: Int,
+  unexplained_liters: Int,
+  days_incomplete: Int,
+}
+
+fn show_period(_: Reader, request: Request, wanted: Between) -> PeriodReport {
+  Between { from, to } = wanted
+  if to >= calendar.day_of(Clock.now()) {
+    fail refusals.invalid("to", "must be a day that has ended")
+  }
+
+  if from > to { fail refusals.invalid("from", "can't be after to") }
+  if calendar.plus_days(from, max_days) <= to {
+    fail refusals.invalid("from", "must begin a period of at most {max_days} days")
+  }
+
+  database.read(request, state => period_report(state, from, to))
+}
+
+fn period_report(state: State, from: time.Date, to: time.Date) -> PeriodReport {
+  var camp_days = List<CampView>()
+  var day = from
+  while day <= to {
+    measured = required_survey(state, day)
+    camp_days.push(camp_view(measured))
+    day = calendar.plus_days(day, 1)
+  }
+
+  PeriodReport { from, to, camp: camp_total(camp_days) }
+}
+
+fn camp_total(days: [CampView]) -> CampTotal {
+  CampTotal {
+    supply_liters: days.sum(day => day.supply_liters),
+    to_districts_liters: days.sum(day => day.to_districts_liters),
+    to_outlets_liters: days.sum(day => day.to_outlets_liters),
+    on_trucks_change_liters: days.sum(day => day.on_trucks_change_liters),
+    storage_change_liters: days.sum(day => day.storage_change_liters),
+    unexplained_liters: days.sum(day => day.unexplained_liters),
+    days_incomplete: days.count(day => not day.is_complete),
+  }
+}

@@ -1,0 +1,114 @@
+// Scenes for /period. Day 1 is 2026-03-01, and a meter counts 60,000 liters a day unless a scene
+// says otherwise.
+import json
+import time
+import server/scenarios { Reply }
+import /src/calendar
+import /src/fixtures { date, line_camp }
+import /src/scenes { engineer, key_holder, post_march, since_march }
+
+with scenarios
+
+fn day(number: Int) -> time.Date { calendar.plus_days(date("2026-03-01"), number - 1) }
+
+fn period(first: Int = 1, last: Int = 10, query: Str = "") -> Reply {
+  engineer().get("/period?from={day(first)}&to={day(last)}{query}")
+}
+
+// Some fields of one part of a report, as JSON with spaces between them.
+fn figures(reply: Reply, path: Str, fields: [Str]) -> Text {
+  fields.map(field => reply.json_at("{path}.{field}")).join(" ")
+}
+
+const usual: List<Int> = List.filled(10, 60_000)
+
+fn post_line(bore: [Int] = usual, trunk: [Int] = usual, taps: [Int] = usual) {
+  for (meter, counts) in [("bore", bore), ("trunk", trunk), ("taps", taps)] {
+    post_march(meter, counts)
+  }
+}
+
+fn report_fault(sensor: Str, first: Int, last: Int) {
+  fault = json.object().put("last_day", day(last)).finish()
+  expect engineer().put("/faults/{sensor}/{day(first)}", fault).status() == 204
+}
+
+// A truck loads at the station at noon on one day, and reaches d1 at noon.
+fn truck(liters: Int, loaded_on: Int, delivered_on: Int) {
+  body = json.object()
+    .put("ticket", "t-1")
+    .put("truck", "blue")
+    .put("from", "station")
+    .put("to", "d1")
+    .put("liters", liters)
+    .put("loaded_at", "{day(loaded_on)}T12:00:00+03:00")
+    .put("delivered_at", "{day(delivered_on)}T12:00:00+03:00")
+  expect engineer().post("/deliveries", body.finish()).status() == 201
+}
+
+test "a steady leak within each day's tolerance shows over ten days" {
+  since_march(line_camp(), () => {
+    post_line(bore: [65_000; 10])
+    expect engineer().get("/losses?date={day(10)}").json_at("losses") == "[]"
+
+    reply = period()
+    expect (reply.text_at("from"), reply.text_at("to")) == ("2026-03-01", "2026-03-10")
+    expect reply.json_at("camp")
+      == json.object()
+        .put("supply_liters", 650_000)
+        .put("to_districts_liters", 600_000)
+        .put("to_outlets_liters", 0)
+        .put("on_trucks_change_liters", 0)
+        .put("storage_change_liters", 0)
+        .put("unexplained_liters", 50_000)
+        .put("days_incomplete", 0)
+        .finish()
+  })
+}
+
+test "a day on which the inlet undercounts leaves a leak in doubt, until the fault is reported" {
+  since_march(line_camp(), () => {
+    post_line(bore: List.filled(4, 65_000) + [30_000] + List.filled(5, 65_000))
+
+    report_fault("bore", 5, 5)
+    expect figures(period(), "camp", ["supply_liters", "days_incomplete"]) == "585000 1"
+  })
+}
+
+test "a load that's on the road as a period ends isn't lost, and hasn't arrived" {
+  since_march(line_camp(), () => {
+    post_line(bore: usual[..9] + [68_000, 60_000], trunk: [60_000; 11], taps: [60_000; 11])
+    truck(8_000, loaded_on: 10, delivered_on: 11)
+
+    fields = ["supply_liters", "on_trucks_change_liters", "unexplained_liters"]
+    expect figures(period(1, 10), "camp", fields) == "608000 8000 0"
+    expect figures(period(1, 11), "camp", fields) == "668000 0 0"
+  })
+}
+
+test "a period has 1 to 366 days that have ended, and a network on the first" {
+  since_march(line_camp(), () => {
+    scenarios.wait(48h)  // It's now day 368.
+    omar = key_holder(`{"name":"omar","role":"coordinator"}`)
+    expect omar.get("/period?from={day(1)}&to={day(1)}").int_at("camp.days_incomplete") == 1
+    expect period(1, 366).int_at("camp.days_incomplete") == 366
+    expect period(2, 367).status() == 200
+    expect period(0, 10).status() == 404
+
+    refused = [
+      ("to={day(10)}", "from"),
+      ("from=&to={day(10)}", "from"),
+      ("from=2026-02-30&to={day(10)}", "from"),
+      ("from={day(2)}&to={day(1)}", "from"),
+      ("from={day(1)}&to={day(367)}", "from"),
+      ("from={day(1)}", "to"),
+      ("from={day(360)}&to={day(368)}", "to"),
+      ("from={day(1)}&to=2999-12-31", "to"),
+    ]
+
+    for (query, field) in refused {
+      reply = omar.get("/period?{query}")
+      expect (reply.status(), reply.text_at("field")) == (400, field)
+    }
+  })
+}
