@@ -106,6 +106,10 @@ fn put_in_doubt(area: Area, meters: [MeterDay]) -> Int {
 
 pub fn Supply.liters(self) -> Int { @piped + @trucked }
 
+pub fn Supply.target_liters(self) -> Int {
+  @district.population * @district.target_liters_per_person
+}
+
 // This rounds down, so that a district that's just short doesn't seem to have reached its target.
 pub fn Supply.liters_per_person(self) -> Tenths {
   claim (result.units >= @district.target_liters_per_person * 10)
@@ -135,10 +139,9 @@ pub fn Supply.standing(self) -> Standing {
   claim if result is :met { seems_enough }
   claim if result is :below { not seems_enough }
 
-  target = @district.population * @district.target_liters_per_person
-  if @liters() - @doubtful >= target { return :met }
+  if @liters() - @doubtful >= @target_liters() { return :met }
 
-  if @is_complete and @liters() < target { :below } else { :unknown }
+  if @is_complete and @liters() < @target_liters() { :below } else { :unknown }
 }
 
 // The days since a district last met its target, from the first on which it's known not to have.

@@ -3,7 +3,12 @@ part of reports
 
 data Between is http.Query { from: Day, to: Day }
 
-data PeriodReport is Json { from: time.Date, to: time.Date, camp: CampTotal }
+data PeriodReport is Json {
+  from: time.Date,
+  to: time.Date,
+  camp: CampTotal,
+  districts: List<DistrictTotal>,
+}
 
 data CampTotal {
   supply_liters: Int,
@@ -30,15 +35,26 @@ fn show_period(_: Reader, request: Request, wanted: Between) -> PeriodReport {
 }
 
 fn period_report(state: State, from: time.Date, to: time.Date) -> PeriodReport {
-  var camp_days = List<CampView>()
+  var camp_days = List<CampView>(), district_days = Map<Id, List<Supply>>()
   var day = from
   while day <= to {
     measured = required_survey(state, day)
+    balanced = areas.balance(measured)
     camp_days.push(camp_view(measured))
+    for district in measured.network.districts {
+      district_days.get_or_insert(district.id, [])
+        .push(districts.supply(measured, balanced, district))
+    }
+
     day = calendar.plus_days(day, 1)
   }
 
-  PeriodReport { from, to, camp: camp_total(camp_days) }
+  PeriodReport {
+    from,
+    to,
+    camp: camp_total(camp_days),
+    districts: district_totals.worst_first(district_days),
+  }
 }
 
 fn camp_total(days: [CampView]) -> CampTotal {

@@ -5,6 +5,7 @@ import time
 import server/scenarios { Reply }
 import /src/calendar
 import /src/fixtures { date, line_camp }
+import /src/network { District, Id, Meter }
 import /src/scenes { engineer, key_holder, post_march, since_march }
 
 with scenarios
@@ -63,6 +64,9 @@ test "a steady leak within each day's tolerance shows over ten days" {
         .put("unexplained_liters", 50_000)
         .put("days_incomplete", 0)
         .finish()
+
+    expect figures(reply, "districts.0", ["days_below", "shortfall_liters", "liters_per_person"])
+      == "10 100000 30.0"
   })
 }
 
@@ -75,6 +79,75 @@ test "a day on which the inlet undercounts leaves a leak in doubt, until the fau
   })
 }
 
+// The ids of a report's districts, in its order.
+fn district_ids(reply: Reply) -> List<Text> {
+  List.filled_by(reply.int_at("districts.size"), at => reply.text_at("districts.{at}.id"))
+}
+
+test "a district's days each go by their own network, and only measured ones are averaged" {
+  since_march(line_camp(), () => {
+    post_line(
+      bore: [60_000, 100_000, 60_000, 60_000, 75_000],
+      trunk: [60_000, 100_000, 60_000, 60_000, 60_000],
+      taps: [60_000, 100_000, 60_000, 90_000, 60_000],
+    )
+
+    report_fault("taps", 3, 3)
+    var grown = line_camp()
+    grown.districts = [
+      District { id: "d0", population: 100 },
+      District { id: "d1", population: 3000 },
+    ]
+    expect engineer().put("/networks/{day(5)}", json.encode(grown)).status() == 204
+    truck(15_000, loaded_on: 5, delivered_on: 5)
+
+    reply = period(1, 5)
+    expect district_ids(reply) == ["d1", "d0"]
+    expect reply.int_at("camp.supply_liters") == 355_000
+    expect reply.json_at("districts.0")
+      == json.object()
+        .put("id", "d1")
+        .put("piped_liters", 310_000)
+        .put("trucked_liters", 15_000)
+        .put("doubtful_liters", 30_000)
+        .put("days_met", 1)
+        .put("days_below", 2)
+        .put("days_unknown", 2)
+        .put("shortfall_liters", 40_000)
+        .put("days_measured", 3)
+        .put("liters_per_person", 33.5)
+        .finish()
+
+    fields = ["days_below", "shortfall_liters", "days_measured", "liters_per_person"]
+    expect figures(reply, "districts.1", fields) == "1 3500 1 0.0"
+
+    unmeasured = period(3, 4)
+    expect district_ids(unmeasured) == ["d1"]
+    expect unmeasured.int_at("districts.0.shortfall_liters") == 0
+    expect not unmeasured.contains("liters_per_person")
+  })
+}
+
+test "a day that's short even with its doubtful liters lacks only what they leave" {
+  since_march(line_camp(), () => {
+    post_line(bore: [40_000], trunk: [40_000])
+    fields = ["doubtful_liters", "days_below", "shortfall_liters", "days_measured"]
+    expect figures(period(1, 1), "districts.0", fields) == "20000 1 10000 0"
+  })
+}
+
+test "districts go by their days below target, then their unknown days, then their ids" {
+  var camp = line_camp()
+  camp.districts =
+    ["met-2", "met-10", "silent", "d1"].map(id => District { id: Id(id), population: 1 })
+  camp.meters =
+    ["met-2", "met-10", "silent"].map(id => Meter { id: Id(id), from: "well", to: Id(id) })
+  since_march(camp, () => {
+    for meter in ["met-2", "met-10"] { post_march(meter, usual) }
+    expect district_ids(period()) == ["d1", "silent", "met-10", "met-2"]
+  })
+}
+
 test "a load that's on the road as a period ends isn't lost, and hasn't arrived" {
   since_march(line_camp(), () => {
     post_line(bore: usual[..9] + [68_000, 60_000], trunk: [60_000; 11], taps: [60_000; 11])
@@ -82,7 +155,10 @@ test "a load that's on the road as a period ends isn't lost, and hasn't arrived"
 
     fields = ["supply_liters", "on_trucks_change_liters", "unexplained_liters"]
     expect figures(period(1, 10), "camp", fields) == "608000 8000 0"
+    expect period(1, 10).int_at("districts.0.trucked_liters") == 0
     expect figures(period(1, 11), "camp", fields) == "668000 0 0"
+    expect figures(period(1, 11), "districts.0", ["trucked_liters", "shortfall_liters"])
+      == "8000 102000"
   })
 }
 

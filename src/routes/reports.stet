@@ -8,6 +8,7 @@ import /src/access { Reader }
 import /src/alignment { Failure }
 import /src/areas { Area, Verdict }
 import /src/calendar { Day }
+import /src/district_totals { DistrictTotal }
 import /src/districts { Standing, Supply, Tenths }
 import /src/ledger
 import /src/losses { BalancedDay, PersistentLoss }
