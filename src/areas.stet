@@ -197,9 +197,7 @@ fn judge(account: Balance, rule: LossRule) -> Verdict {
   if account.unexplained() < -allowed { :surplus } else { :balanced }
 }
 
-// The difference that's put down to imprecise sensors. It's a share of the area's water, which is
-// what came in and what was drawn from its tanks.
+// The difference that's put down to imprecise sensors.
 pub fn tolerance(account: Balance, rule: LossRule) -> Int {
-  water = account.inflow + max(-account.storage_change, 0)
-  max(water * rule.percent / 100, rule.liters)
+  max(account.water() * rule.percent / 100, rule.liters)
 }

@@ -18,6 +18,9 @@ pub data Balance { inflow: Int = 0, outflow: Int = 0, storage_change: Int = 0 }
 // This is positive if water went missing, and negative if more left than can be accounted for.
 pub fn Balance.unexplained(self) -> Int { @inflow - @outflow - @storage_change }
 
+// What came in, and what was drawn from the tanks.
+pub fn Balance.water(self) -> Int { @inflow + max(-@storage_change, 0) }
+
 // What a transfer adds to the water in all zones together.
 spec fn Transfer.gain(self) -> Int {
   (if @to is :zone(_) { @liters } else { 0 }) - (if @from is :zone(_) { @liters } else { 0 })

@@ -93,6 +93,16 @@ pub fn Survey.stocks(self) -> List<Stock> {
   })
 }
 
+// The meters that lead out of these zones and counted nothing. A district has no balance to check
+// its meter against, so someone has to go and look.
+pub fn idle_out_of(meters: [MeterDay], zones: [Id]) -> List<Id> {
+  meters
+    .filter(meter => meter.flow is :known(0))
+    .filter(meter => meter.from is :zone(zone) and zones.has(zone))
+    .filter(meter => not (meter.to is :zone(zone) and zones.has(zone)))
+    .map(meter => copy meter.id)
+}
+
 // Whether the camp's totals are whole. A meter between two zones plays no part in them.
 pub fn Survey.covers_camp(self) -> Bool {
   @meters.all(meter => meter.flow is :known(_) or (meter.from is :zone(_) and meter.to is :zone(_)))

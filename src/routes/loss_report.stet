@@ -86,20 +86,13 @@ fn loss_view(
   balanced = history.first_where(day => day.date == latest.date)
     else panic("a loss is on a day that was balanced")
 
-  // A district has no balance to check its meter against, so someone has to go and look.
-  idle_meters = meters
-    .filter(meter => meter.flow is :known(0))
-    .filter(meter => meter.from is :zone(zone) and loss.zones.has(zone))
-    .filter(meter => not (meter.to is :zone(zone) and loss.zones.has(zone)))
-    .map(meter => copy meter.id)
-
   LossView {
     zones: loss.zones,
     days_with_loss: loss.day_count(),
     first_day: earliest.date,
     last_day: latest.date,
     unexplained_liters: loss.liters(),
-    idle_meters,
+    idle_meters: survey.idle_out_of(meters, loss.zones),
     unchecked_meters: unchecked.meter_ids(meters, loss.zones, balanced),
   }
 }

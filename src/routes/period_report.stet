@@ -1,13 +1,14 @@
 // A week, a month or any other run of days, added up from what the daily reports say.
 part of reports
 
-data Between is http.Query { from: Day, to: Day }
+data Between is http.Query { from: Day, to: Day, percent: Percent = 5 }
 
 data PeriodReport is Json {
   from: time.Date,
   to: time.Date,
   camp: CampTotal,
   districts: List<DistrictTotal>,
+  areas: List<AreaTotal>,
 }
 
 data CampTotal {
@@ -21,7 +22,7 @@ data CampTotal {
 }
 
 fn show_period(_: Reader, request: Request, wanted: Between) -> PeriodReport {
-  Between { from, to } = wanted
+  Between { from, to, percent } = wanted
   if to >= calendar.day_of(Clock.now()) {
     fail refusals.invalid("to", "must be a day that has ended")
   }
@@ -31,12 +32,12 @@ fn show_period(_: Reader, request: Request, wanted: Between) -> PeriodReport {
     fail refusals.invalid("from", "must begin a period of at most {max_days} days")
   }
 
-  database.read(request, state => period_report(state, from, to))
+  database.read(request, state => period_report(state, from, to, percent))
 }
 
-fn period_report(state: State, from: time.Date, to: time.Date) -> PeriodReport {
+fn period_report(state: State, from: time.Date, to: time.Date, percent: Percent) -> PeriodReport {
   var camp_days = List<CampView>(), district_days = Map<Id, List<Supply>>()
-  var day = from
+  var rows = area_totals.Rows(), day = from
   while day <= to {
     measured = required_survey(state, day)
     balanced = areas.balance(measured)
@@ -46,14 +47,17 @@ fn period_report(state: State, from: time.Date, to: time.Date) -> PeriodReport {
         .push(districts.supply(measured, balanced, district))
     }
 
+    area_totals.add_day(edit rows, measured.meters, BalancedDay(day, balanced))
     day = calendar.plus_days(day, 1)
   }
 
+  latest = state.network_on(to) else panic("a day that was surveyed has a network")
   PeriodReport {
     from,
     to,
     camp: camp_total(camp_days),
     districts: district_totals.worst_first(district_days),
+    areas: area_totals.largest_first(rows, percent, latest.loss_rule),
   }
 }
 

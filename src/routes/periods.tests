@@ -4,9 +4,9 @@ import json
 import time
 import server/scenarios { Reply }
 import /src/calendar
-import /src/fixtures { date, line_camp }
-import /src/network { District, Id, Meter }
-import /src/scenes { engineer, key_holder, post_march, since_march }
+import /src/fixtures { date, line_camp, small_camp }
+import /src/network { District, Id, LossRule, Meter, Network, Tank }
+import /src/scenes { engineer, key_holder, post_evenly, post_march, since_march }
 
 with scenarios
 
@@ -19,6 +19,25 @@ fn period(first: Int = 1, last: Int = 10, query: Str = "") -> Reply {
 // Some fields of one part of a report, as JSON with spaces between them.
 fn figures(reply: Reply, path: Str, fields: [Str]) -> Text {
   fields.map(field => reply.json_at("{path}.{field}")).join(" ")
+}
+
+// Each row's zones, verdict and unexplained and allowed liters.
+fn rows(reply: Reply) -> List<Text> {
+  List.filled_by(reply.int_at("areas.size"), at => {
+    zones = json.decode<List<Text>>(reply.json_at("areas.{at}.zones")).join("+")
+    liters = figures(reply, "areas.{at}", ["unexplained_liters", "allowed_liters"])
+    "{zones} {reply.text_at("areas.{at}.verdict")} {liters}"
+  })
+}
+
+// A row's balanced, loss, surplus and unknown days.
+fn day_counts(reply: Reply, row: Int) -> Text {
+  figures(reply, "areas.{row}", ["days_balanced", "days_loss", "days_surplus", "days_unknown"])
+}
+
+// Its tank holds 50 liters for each millimeter.
+fn camp_with_tank(zone: Id) -> Network {
+  Network { ..line_camp(), tanks: [Tank { ..small_camp().tanks[0], zone }] }
 }
 
 const usual: List<Int> = List.filled(10, 60_000)
@@ -67,15 +86,100 @@ test "a steady leak within each day's tolerance shows over ten days" {
 
     expect figures(reply, "districts.0", ["days_below", "shortfall_liters", "liters_per_person"])
       == "10 100000 30.0"
+
+    expect reply.json_at("areas.0")
+      == json.object()
+        .put("zones", ["station"])
+        .put("days_balanced", 10)
+        .put("days_loss", 0)
+        .put("days_surplus", 0)
+        .put("days_unknown", 0)
+        .put("inflow_liters", 650_000)
+        .put("outflow_liters", 600_000)
+        .put("storage_change_liters", 0)
+        .put("unexplained_liters", 50_000)
+        .put("surplus_liters", 0)
+        .put("allowed_liters", 32_500)
+        .put("idle_meters", List<Text>())
+        .put("verdict", "loss")
+        .finish()
+
+    expect rows(reply) == ["station loss 50000 32500", "east balanced 0 30000"]
+    expect rows(period(query: "&percent=8"))[0] == "station balanced 50000 52000"
+    expect rows(period(query: "&percent=0"))[0] == "station loss 50000 5000"
+    expect rows(period(1, 2)) == ["station unknown 10000 6500", "east unknown 0 6000"]
+  })
+}
+
+test "a difference that's just the allowance is balanced, either way" {
+  (last_bore, row) = each(
+    (61_500, "station balanced 1500 1500"),
+    (61_501, "station loss 1501 1500"),
+    (58_500, "station balanced -1500 1500"),
+    (58_499, "station surplus -1501 1500"),
+  )
+
+  since_march(line_camp(), () => {
+    post_line(bore: [60_000, 60_000, last_bore])
+    expect rows(period(1, 3, "&percent=0")).has(row)
+  })
+}
+
+test "a row's water includes each day's fall in storage, and its rule is the last day's" {
+  camp = camp_with_tank("station")
+  since_march(camp, () => {
+    post_line(bore: [55_010, 75_000, 65_000])
+    post_evenly("/tanks/tower/readings", "level_mm", "2026-03-01T00:00", 24h, [900, 700, 900, 900])
+    stricter = Network { ..camp, loss_rule: LossRule { percent: 1, liters: 3_300, days: 1 } }
+    expect engineer().put("/networks/{day(3)}", json.encode(stricter)).status() == 204
+
+    expect rows(period(1, 2))[0] == "station unknown 10010 7000"
+    expect rows(period(1, 3)) == ["station loss 15010 10250", "east balanced 0 9900"]
+    expect day_counts(period(1, 3), 0) == "2 1 0 0"
   })
 }
 
 test "a day on which the inlet undercounts leaves a leak in doubt, until the fault is reported" {
   since_march(line_camp(), () => {
     post_line(bore: List.filled(4, 65_000) + [30_000] + List.filled(5, 65_000))
+    expect rows(period())[0] == "station doubtful 45000 29250"
+    expect day_counts(period(), 0) == "9 0 1 0"
+    expect period().int_at("areas.0.surplus_liters") == 30_000
 
     report_fault("bore", 5, 5)
+    expect rows(period())[0] == "station loss 45000 29250"
+    expect day_counts(period(), 0) == "9 0 0 1"
+    expect period().int_at("areas.0.surplus_liters") == 0
     expect figures(period(), "camp", ["supply_liters", "days_incomplete"]) == "585000 1"
+  })
+}
+
+test "zones that were merged on some days have a row of their own for those" {
+  since_march(line_camp(), () => {
+    post_line(bore: [65_000; 10])
+    report_fault("trunk", 9, 10)
+    expect rows(period())[1] == "east+station unknown 10000 6500"
+
+    report_fault("trunk", 8, 10)
+    reply = period()
+    expect rows(reply)
+      == ["station loss 35000 22750", "east+station loss 15000 9750", "east balanced 0 21000"]
+    expect [0, 1, 2].map(row => day_counts(reply, row)) == ["7 0 0 0", "3 0 0 0", "7 0 0 0"]
+    expect reply.int_at("areas.1.inflow_liters") == 195_000
+  })
+}
+
+test "losses add up though sound days part them, and a row names the idle meters of its loss days" {
+  since_march(line_camp(), () => {
+    post_line(
+      bore: List.filled_by(10, at => if at + 1 is 3 | 6 | 9 { 60_000 } else { 90_000 }),
+      taps: usual[..3] + [0, 0] + usual[5..],
+    )
+
+    reply = period()
+    expect rows(reply) == ["station loss 210000 40500", "east loss 120000 30000"]
+    expect [0, 1].map(row => day_counts(reply, row)) == ["3 7 0 0", "8 2 0 0"]
+    expect [0, 1].map(row => reply.json_at("areas.{row}.idle_meters")) == ["[]", `["taps"]`]
   })
 }
 
@@ -168,7 +272,7 @@ test "a period has 1 to 366 days that have ended, and a network on the first" {
     omar = key_holder(`{"name":"omar","role":"coordinator"}`)
     expect omar.get("/period?from={day(1)}&to={day(1)}").int_at("camp.days_incomplete") == 1
     expect period(1, 366).int_at("camp.days_incomplete") == 366
-    expect period(2, 367).status() == 200
+    expect period(2, 367, "&percent=100").status() == 200
     expect period(0, 10).status() == 404
 
     refused = [
@@ -180,6 +284,10 @@ test "a period has 1 to 366 days that have ended, and a network on the first" {
       ("from={day(1)}", "to"),
       ("from={day(360)}&to={day(368)}", "to"),
       ("from={day(1)}&to=2999-12-31", "to"),
+      ("from={day(1)}&to={day(10)}&percent=101", "percent"),
+      ("from={day(1)}&to={day(10)}&percent=-1", "percent"),
+      ("from={day(1)}&to={day(10)}&percent=2.5", "percent"),
+      ("from={day(1)}&to={day(10)}&percent=", "percent"),
     ]
 
     for (query, field) in refused {

@@ -6,13 +6,14 @@ import server/http { Request }
 import server/verbs { Verbs }
 import /src/access { Reader }
 import /src/alignment { Failure }
+import /src/area_totals { AreaTotal }
 import /src/areas { Area, Verdict }
 import /src/calendar { Day }
 import /src/district_totals { DistrictTotal }
 import /src/districts { Standing, Supply, Tenths }
 import /src/ledger
 import /src/losses { BalancedDay, PersistentLoss }
-import /src/network { District, Id, Liters }
+import /src/network { District, Id, Liters, Percent }
 import /src/state { State, database }
 import /src/supply_hours
 import /src/survey { MeterDay, Survey }

@@ -1,0 +1,92 @@
+// Balances each area over a period. That shows a leak which is within each day's tolerance.
+import ./areas { Area, Verdict }
+import ./ledger { Balance }
+import ./losses { BalancedDay }
+import ./network { Id, LossRule, Percent }
+import ./survey { MeterDay }
+
+// What a period needs of one area's day. A year of whole surveys would take much memory.
+pub data AreaDay { balance: Balance, verdict: Verdict, idle_meters: List<Id> }
+
+fn AreaDay.is_judged(self) -> Bool { @verdict is :balanced | :loss }
+
+// The days on which each set of zones was one area, by those zones in sorted order.
+pub type Rows = Map<List<Id>, List<AreaDay>>
+
+pub fn add_day(edit rows: Rows, meters: [MeterDay], day: BalancedDay) {
+  for area in day.areas {
+    rows.get_or_insert(area.zones.sorted(), []).push(area_day(area, meters))
+  }
+}
+
+fn area_day(area: Area, meters: [MeterDay]) -> AreaDay {
+  idle_meters = if area.verdict is :loss { survey.idle_out_of(meters, area.zones) } else { [] }
+  AreaDay { balance: area.balance, verdict: area.verdict, idle_meters }
+}
+
+// A doubtful row is missing too much water, but a wrong measurement could account for that.
+pub type RowVerdict = unknown | balanced | surplus | doubtful | loss
+
+pub data AreaTotal {
+  zones: List<Id>,
+  days_balanced: Int,
+  days_loss: Int,
+  days_surplus: Int,
+  days_unknown: Int,
+  inflow_liters: Int,
+  outflow_liters: Int,
+  storage_change_liters: Int,
+  unexplained_liters: Int,
+  surplus_liters: Int,
+  allowed_liters: Int,
+  idle_meters: List<Id>,
+  verdict: RowVerdict,
+}
+
+// A period has its own percentage, so the rule's isn't used.
+pub fn largest_first(rows: Rows, percent: Percent, rule: LossRule) -> List<AreaTotal> {
+  rows
+    .map((zones, days) => total(zones, days, percent, rule))
+    .sorted_by(row => (-row.unexplained_liters, row.zones[..]))
+}
+
+fn total(zones: [Id], days: [AreaDay], percent: Percent, rule: LossRule) -> AreaTotal {
+  judged = days.filter(day => day.is_judged())
+  unexplained = judged.sum(day => day.balance.unexplained())
+  surplus = days.sum(day => if day.verdict is :surplus { -day.balance.unexplained() } else { 0 })
+  allowed = allowance(judged, percent, rule)
+  verdict: RowVerdict = if judged.size < rule.days {
+    :unknown
+  } else if unexplained.abs() <= allowed {
+    :balanced
+  } else if unexplained < 0 {
+    :surplus
+  } else if unexplained - surplus <= allowed {
+    :doubtful
+  } else {
+    :loss
+  }
+
+  AreaTotal {
+    zones,
+    days_balanced: days.count(day => day.verdict is :balanced),
+    days_loss: days.count(day => day.verdict is :loss),
+    days_surplus: days.count(day => day.verdict is :surplus),
+    days_unknown: days.count(day => day.verdict is :unknown),
+    inflow_liters: judged.sum(day => day.balance.inflow),
+    outflow_liters: judged.sum(day => day.balance.outflow),
+    storage_change_liters: judged.sum(day => day.balance.storage_change),
+    unexplained_liters: unexplained,
+    surplus_liters: surplus,
+    allowed_liters: allowed,
+    idle_meters: Set.of(days.flat_map(day => day.idle_meters)).keys().sorted(),
+    verdict,
+  }
+}
+
+fn allowance(judged: [AreaDay], percent: Percent, rule: LossRule) -> Int {
+  // A year's water fits in an Int, but a hundred times as much may not.
+  water = judged.sum(day => day.balance.water())
+  share = water.mul_div(percent, 100, :floor) else panic("a share of an Int fits")
+  max(share, rule.liters * judged.size)
+}
