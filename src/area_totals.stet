@@ -6,7 +6,10 @@ import ./network { Id, LossRule, Percent }
 import ./survey { MeterDay }
 
 // What a period needs of one area's day. A year of whole surveys would take much memory.
-pub data AreaDay { balance: Balance, verdict: Verdict, idle_meters: List<Id> }
+pub data AreaDay { balance: Balance, verdict: Verdict, idle_meters: List<Id>, spares: List<Spare> }
+
+// How much of an area's missing water may have turned up beyond one meter, if that one miscounts.
+pub data Spare { meter: Id, liters: Int }
 
 fn AreaDay.is_judged(self) -> Bool { @verdict is :balanced | :loss }
 
@@ -15,13 +18,38 @@ pub type Rows = Map<List<Id>, List<AreaDay>>
 
 pub fn add_day(edit rows: Rows, meters: [MeterDay], day: BalancedDay) {
   for area in day.areas {
-    rows.get_or_insert(area.zones.sorted(), []).push(area_day(area, meters))
+    rows.get_or_insert(area.zones.sorted(), []).push(area_day(area, meters, day))
   }
 }
 
-fn area_day(area: Area, meters: [MeterDay]) -> AreaDay {
+fn area_day(area: Area, meters: [MeterDay], day: BalancedDay) -> AreaDay {
   idle_meters = if area.verdict is :loss { survey.idle_out_of(meters, area.zones) } else { [] }
-  AreaDay { balance: area.balance, verdict: area.verdict, idle_meters }
+  spares = meters.filter_map(meter => {
+    liters = try spare_beyond(meter, area, day)
+    Spare { meter: meter.id, liters }
+  })
+
+  AreaDay { balance: area.balance, verdict: area.verdict, idle_meters, spares }
+}
+
+// Returns none unless the meter joins the area to another zone, and could have made a loss in it.
+fn spare_beyond(meter: MeterDay, area: Area, day: BalancedDay) -> Int? {
+  (:known(liters), :zone(from), :zone(to)) = (meter.flow, meter.from, meter.to) else return none
+  outside = match (area.zones.has(from), area.zones.has(to)) {
+    (true, false) => to
+
+    // A meter into the area makes a loss only by counting too much.
+    (false, true) if liters > 0 => from
+    else => return none
+  }
+
+  // An unknown area could have taken all that's missing.
+  beyond = day.area_of(outside) else panic("every zone is in an area")
+  if beyond.verdict is :unknown {
+    area.balance.unexplained()
+  } else {
+    -beyond.balance.unexplained()
+  }
 }
 
 // A doubtful row is missing too much water, but a wrong measurement could account for that.
@@ -40,6 +68,7 @@ pub data AreaTotal {
   surplus_liters: Int,
   allowed_liters: Int,
   idle_meters: List<Id>,
+  suspect_meters: List<Id>,
   verdict: RowVerdict,
 }
 
@@ -55,16 +84,17 @@ fn total(zones: [Id], days: [AreaDay], percent: Percent, rule: LossRule) -> Area
   unexplained = judged.sum(day => day.balance.unexplained())
   surplus = days.sum(day => if day.verdict is :surplus { -day.balance.unexplained() } else { 0 })
   allowed = allowance(judged, percent, rule)
+  var suspect_meters = List<Id>()
   verdict: RowVerdict = if judged.size < rule.days {
     :unknown
   } else if unexplained.abs() <= allowed {
     :balanced
   } else if unexplained < 0 {
     :surplus
-  } else if unexplained - surplus <= allowed {
-    :doubtful
   } else {
-    :loss
+    excess = unexplained - allowed
+    suspect_meters = meters_with_spare(judged, at_least: excess)
+    if suspect_meters.is_empty() and surplus < excess { :loss } else { :doubtful }
   }
 
   AreaTotal {
@@ -80,8 +110,19 @@ fn total(zones: [Id], days: [AreaDay], percent: Percent, rule: LossRule) -> Area
     surplus_liters: surplus,
     allowed_liters: allowed,
     idle_meters: Set.of(days.flat_map(day => day.idle_meters)).keys().sorted(),
+    suspect_meters,
     verdict,
   }
+}
+
+fn meters_with_spare(judged: [AreaDay], at_least: Int) -> List<Id> {
+  var sums = Map<Id, Int>()
+  for day in judged {
+    for spare in day.spares { sums.get_or_insert(spare.meter, 0) += spare.liters }
+  }
+
+  sums.retain((_, liters) => liters >= at_least)
+  sums.keys().sorted()
 }
 
 fn allowance(judged: [AreaDay], percent: Percent, rule: LossRule) -> Int {

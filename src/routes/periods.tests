@@ -35,6 +35,10 @@ fn day_counts(reply: Reply, row: Int) -> Text {
   figures(reply, "areas.{row}", ["days_balanced", "days_loss", "days_surplus", "days_unknown"])
 }
 
+fn suspects(reply: Reply) -> List<Text> {
+  List.filled_by(reply.int_at("areas.size"), at => reply.json_at("areas.{at}.suspect_meters"))
+}
+
 // Its tank holds 50 liters for each millimeter.
 fn camp_with_tank(zone: Id) -> Network {
   Network { ..line_camp(), tanks: [Tank { ..small_camp().tanks[0], zone }] }
@@ -101,6 +105,7 @@ test "a steady leak within each day's tolerance shows over ten days" {
         .put("surplus_liters", 0)
         .put("allowed_liters", 32_500)
         .put("idle_meters", List<Text>())
+        .put("suspect_meters", List<Text>())
         .put("verdict", "loss")
         .finish()
 
@@ -139,11 +144,56 @@ test "a row's water includes each day's fall in storage, and its rule is the las
   })
 }
 
+test "a meter that counts a little too little is suspected, and its zone isn't called leaky" {
+  since_march(line_camp(), () => {
+    post_line(trunk: [56_000; 10])
+    expect rows(period()) == ["station doubtful 40000 30000", "east surplus -40000 28000"]
+    expect suspects(period()) == [`["trunk"]`, "[]"]
+
+    // A row that's balanced or unknown has no suspects.
+    expect suspects(period(query: "&percent=7")) == ["[]", "[]"]
+    expect suspects(period(1, 2)) == ["[]", "[]"]
+  })
+}
+
+test "a meter into a zone with a silent tank is suspected" {
+  since_march(camp_with_tank("east"), () => {
+    post_line(trunk: [56_000; 10])
+    reply = period()
+    expect rows(reply) == ["station doubtful 40000 30000", "east unknown 0 0"]
+    expect suspects(reply) == [`["trunk"]`, "[]"]
+    expect day_counts(reply, 1) == "0 0 0 10" and reply.int_at("camp.days_incomplete") == 10
+
+    fields = ["inflow_liters", "outflow_liters", "storage_change_liters", "surplus_liters"]
+    expect figures(reply, "areas.1", fields) == "0 0 0 0"
+  })
+}
+
+test "a meter is suspect only if the water to spare beyond it brings a row within its allowance" {
+  (last_taps, verdict) = each((57_000, "doubtful"), (56_999, "loss"))
+  since_march(line_camp(), () => {
+    post_line(trunk: [56_000; 10], taps: List.filled(9, 57_000) + [last_taps])
+    expect rows(period())[0] == "station {verdict} 40000 30000"
+  })
+}
+
+test "a meter into a leaking zone isn't suspected for the days when it counted nothing" {
+  (counted, listed) = each((0, "[]"), (1, `["back"]`))
+  var camp = camp_with_tank("east")
+  camp.meters[1].to = "d1"
+  camp.meters.push(Meter { id: "back", from: "east", to: "station" })
+  since_march(camp, () => {
+    post_line(bore: [65_000; 10])
+    post_march("back", [counted; 10])
+    expect suspects(period())[0] == listed
+  })
+}
+
 test "a day on which the inlet undercounts leaves a leak in doubt, until the fault is reported" {
   since_march(line_camp(), () => {
     post_line(bore: List.filled(4, 65_000) + [30_000] + List.filled(5, 65_000))
     expect rows(period())[0] == "station doubtful 45000 29250"
-    expect day_counts(period(), 0) == "9 0 1 0"
+    expect day_counts(period(), 0) == "9 0 1 0" and suspects(period())[0] == "[]"
     expect period().int_at("areas.0.surplus_liters") == 30_000
 
     report_fault("bore", 5, 5)
@@ -180,6 +230,7 @@ test "losses add up though sound days part them, and a row names the idle meters
     expect rows(reply) == ["station loss 210000 40500", "east loss 120000 30000"]
     expect [0, 1].map(row => day_counts(reply, row)) == ["3 7 0 0", "8 2 0 0"]
     expect [0, 1].map(row => reply.json_at("areas.{row}.idle_meters")) == ["[]", `["taps"]`]
+    expect suspects(reply) == ["[]", "[]"]
   })
 }
 
