@@ -139,6 +139,15 @@ def check_reports(zones, days, trucks):
     assert (worst["liters_per_person"], worst["hours_of_supply"]) == (18, 6)
     assert all(district["standing"] == "met" for district in others)
 
+    period = report(f"/period?from={START.date()}&to={date}")
+    assert period["camp"]["supply_liters"] == days * balance["camp"]["supply_liters"]
+    assert (len(period["districts"]), len(period["areas"])) == (zones, zones - 1)
+    assert period["districts"][0]["shortfall_liters"] == days * (4000 * 35 - 72_000)
+    [leaky, *sound] = period["areas"]
+    assert (leaky["zones"], leaky["verdict"]) == (["zone-2", "zone-5"], "loss")
+    assert leaky["unexplained_liters"] == days * 24 * LEAK_PER_HOUR
+    assert all(row["verdict"] == "balanced" for row in sound)
+
 
 def run(zones, days, step, trucks):
     with tempfile.TemporaryDirectory() as folder:
@@ -150,8 +159,9 @@ def run(zones, days, step, trucks):
             check_reports(zones, days, trucks)
 
 
-if sys.argv[1:]:
-    run(*map(int, sys.argv[1:]))
-else:
-    run(zones=12, days=60, step=15, trucks=2)  # a large camp, in the largest batches
-    run(zones=200, days=3, step=60, trucks=2)  # the largest network
+if __name__ == "__main__":
+    if sys.argv[1:]:
+        run(*map(int, sys.argv[1:]))
+    else:
+        run(zones=12, days=60, step=15, trucks=2)  # a large camp, in the largest batches
+        run(zones=200, days=3, step=60, trucks=2)  # the largest network
