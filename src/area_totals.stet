@@ -16,7 +16,17 @@ fn AreaDay.is_judged(self) -> Bool { @verdict is :balanced | :loss }
 // The days on which each set of zones was one area, by those zones in sorted order.
 pub type Rows = Map<List<Id>, List<AreaDay>>
 
+spec fn days_with(rows: Rows, zone: Id) -> Int {
+  rows.entry_list().sum(row => if row.key.has(zone) { row.value.size } else { 0 })
+}
+
 pub fn add_day(edit rows: Rows, meters: [MeterDay], day: BalancedDay) {
+  // The day goes into one row for each area, so a zone that's in one area gets it just once.
+  claim every zone: Id {
+    days_with(rows, zone)
+      == days_with(old rows, zone) + day.areas.count(area => area.zones.has(zone))
+  }
+
   for area in day.areas {
     rows.get_or_insert(area.zones.sorted(), []).push(area_day(area, meters, day))
   }
@@ -74,12 +84,58 @@ pub data AreaTotal {
 
 // A period has its own percentage, so the rule's isn't used.
 pub fn largest_first(rows: Rows, percent: Percent, rule: LossRule) -> List<AreaTotal> {
+  claim result.size == rows.size
+  claim every zones, days in rows { result.has(total(zones, days, percent, rule)) }
+
   rows
     .map((zones, days) => total(zones, days, percent, rule))
     .sorted_by(row => (-row.unexplained_liters, row.zones[..]))
 }
 
+spec fn spare_of(spares: [Spare], meter: Id) -> Int {
+  spares.sum(spare => if spare.meter == meter { spare.liters } else { 0 })
+}
+
 fn total(zones: [Id], days: [AreaDay], percent: Percent, rule: LossRule) -> AreaTotal {
+  claim result.zones == zones
+  claim result.days_balanced + result.days_loss + result.days_surplus + result.days_unknown
+    == days.size
+  claim result.inflow_liters
+    == result.outflow_liters + result.storage_change_liters + result.unexplained_liters
+
+  // No figure takes anything from an unknown day.
+  spec sound = days.filter(day => day.verdict is :balanced | :loss)
+  claim result.days_balanced + result.days_loss == sound.size
+  claim result.inflow_liters == sound.sum(day => day.balance.inflow)
+  claim result.outflow_liters == sound.sum(day => day.balance.outflow)
+  claim result.storage_change_liters == sound.sum(day => day.balance.storage_change)
+  claim result.surplus_liters == days
+    .filter(day => day.verdict is :surplus)
+    .sum(day => day.balance.outflow + day.balance.storage_change - day.balance.inflow)
+
+  spec water = sound.sum(day => day.balance.inflow - min(day.balance.storage_change, 0))
+  claim result.allowed_liters == max((water * percent).floor_div(100), rule.liters * sound.size)
+
+  // Only a row that's missing more than its allowance, over enough days, has suspects.
+  claim every meter: Id {
+    result.suspect_meters.has(meter)
+      == (sound.size >= rule.days
+        and result.unexplained_liters > result.allowed_liters
+        and result.unexplained_liters - sound.sum(day => spare_of(day.spares, meter))
+          <= result.allowed_liters)
+  }
+
+  claim (result.verdict is :unknown) == (sound.size < rule.days)
+  claim if sound.size >= rule.days {
+    (missing, limit) = (result.unexplained_liters, result.allowed_liters)
+    (result.verdict is :balanced) == (-limit <= missing <= limit)
+      and (result.verdict is :surplus) == (missing < -limit)
+      and (result.verdict is :loss)
+        == (missing > limit
+          and missing - result.surplus_liters > limit
+          and result.suspect_meters.is_empty())
+  }
+
   judged = days.filter(day => day.is_judged())
   unexplained = judged.sum(day => day.balance.unexplained())
   surplus = days.sum(day => if day.verdict is :surplus { -day.balance.unexplained() } else { 0 })
@@ -116,9 +172,26 @@ fn total(zones: [Id], days: [AreaDay], percent: Percent, rule: LossRule) -> Area
 }
 
 fn meters_with_spare(judged: [AreaDay], at_least: Int) -> List<Id> {
+  require at_least > 0
+  claim every meter: Id {
+    result.has(meter) == (judged.sum(day => spare_of(day.spares, meter)) >= at_least)
+  }
+
   var sums = Map<Id, Int>()
-  for day in judged {
-    for spare in day.spares { sums.get_or_insert(spare.meter, 0) += spare.liters }
+  for age, day in judged {
+    invariant every meter: Id {
+      (sums.get(meter) else 0) == judged[..age].sum(done => spare_of(done.spares, meter))
+    }
+
+    for at, spare in day.spares {
+      invariant every meter: Id {
+        (sums.get(meter) else 0)
+          == judged[..age].sum(done => spare_of(done.spares, meter))
+            + spare_of(day.spares[..at], meter)
+      }
+
+      sums.get_or_insert(spare.meter, 0) += spare.liters
+    }
   }
 
   sums.retain((_, liters) => liters >= at_least)
