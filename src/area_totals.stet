@@ -1,6 +1,6 @@
 // Balances each area over a period. That shows a leak which is within each day's tolerance.
 import ./areas { Area, Verdict }
-import ./ledger { Balance }
+import ./ledger { Balance, enters }
 import ./losses { BalancedDay }
 import ./network { Id, LossRule, Percent }
 import ./survey { MeterDay }
@@ -27,23 +27,71 @@ pub fn add_day(edit rows: Rows, meters: [MeterDay], day: BalancedDay) {
       == days_with(old rows, zone) + day.areas.count(area => area.zones.has(zone))
   }
 
+  // With the claim on `largest_first`, this says that one wrong meter never makes a row a loss.
+  claim every wrong in meters {
+    every flowed: Int {
+      if is_only_fault(wrong, flowed, meters, day) and are_explained_by(old rows, wrong.id) {
+        are_explained_by(rows, wrong.id)
+      }
+    }
+  }
+
   for area in day.areas {
     rows.get_or_insert(area.zones.sorted(), []).push(area_day(area, meters, day))
   }
 }
 
 fn area_day(area: Area, meters: [MeterDay], day: BalancedDay) -> AreaDay {
-  idle_meters = if area.verdict is :loss { survey.idle_out_of(meters, area.zones) } else { [] }
-  spares = meters.filter_map(meter => {
-    liters = try spare_beyond(meter, area, day)
-    Spare { meter: meter.id, liters }
-  })
+  claim result.balance == area.balance and result.verdict == area.verdict
+  claim every id: Id {
+    spare_of(result.spares, id)
+      == meters.sum(meter => if meter.id == id { to_spare(meter, area, day) } else { 0 })
+  }
 
+  claim every wrong in meters {
+    every flowed: Int {
+      if day.areas.has(area) and is_only_fault(wrong, flowed, meters, day) {
+        result.is_explained_by(wrong.id)
+      }
+    }
+  } by {
+    sum_of_one(meters, wrong, meter => to_spare(meter, area, day))
+  }
+
+  var spares = List<Spare>()
+  for at, meter in meters {
+    invariant every id: Id {
+      spare_of(spares, id)
+        == meters[..at].sum(done => if done.id == id { to_spare(done, area, day) } else { 0 })
+    }
+
+    if spare_beyond(meter, area, day) is some(liters) {
+      spares.push(Spare { meter: meter.id, liters })
+    }
+  }
+
+  idle_meters = if area.verdict is :loss { survey.idle_out_of(meters, area.zones) } else { [] }
   AreaDay { balance: area.balance, verdict: area.verdict, idle_meters, spares }
+}
+
+spec fn to_spare(meter: MeterDay, area: Area, day: BalancedDay) -> Int {
+  leads_in = enters(meter.from, meter.to, area.zones)
+  leads_out = enters(meter.to, meter.from, area.zones)
+  if meter.joins_zones()
+      and meter.flow is :known(liters)
+      and (leads_out or (leads_in and liters > 0))
+      and (if leads_in { meter.from } else { meter.to }) is :zone(far)
+      and day.area_of(far) is some(beyond) {
+    if beyond.verdict is :unknown { missing(area.balance) } else { -missing(beyond.balance) }
+  } else {
+    0
+  }
 }
 
 // Returns none unless the meter joins the area to another zone, and could have made a loss in it.
 fn spare_beyond(meter: MeterDay, area: Area, day: BalancedDay) -> Int? {
+  claim (result else 0) == to_spare(meter, area, day)
+
   (:known(liters), :zone(from), :zone(to)) = (meter.flow, meter.from, meter.to) else return none
   outside = match (area.zones.has(from), area.zones.has(to)) {
     (true, false) => to
@@ -86,6 +134,11 @@ pub data AreaTotal {
 pub fn largest_first(rows: Rows, percent: Percent, rule: LossRule) -> List<AreaTotal> {
   claim result.size == rows.size
   claim every zones, days in rows { result.has(total(zones, days, percent, rule)) }
+  claim every meter: Id {
+    if are_explained_by(rows, meter) {
+      every row in result { row.verdict is not :loss }
+    }
+  }
 
   rows
     .map((zones, days) => total(zones, days, percent, rule))
@@ -127,19 +180,29 @@ fn total(zones: [Id], days: [AreaDay], percent: Percent, rule: LossRule) -> Area
 
   claim (result.verdict is :unknown) == (sound.size < rule.days)
   claim if sound.size >= rule.days {
-    (missing, limit) = (result.unexplained_liters, result.allowed_liters)
-    (result.verdict is :balanced) == (-limit <= missing <= limit)
-      and (result.verdict is :surplus) == (missing < -limit)
+    (lost, limit) = (result.unexplained_liters, result.allowed_liters)
+    (result.verdict is :balanced) == (-limit <= lost <= limit)
+      and (result.verdict is :surplus) == (lost < -limit)
       and (result.verdict is :loss)
-        == (missing > limit
-          and missing - result.surplus_liters > limit
+        == (lost > limit
+          and lost - result.surplus_liters > limit
           and result.suspect_meters.is_empty())
+  }
+
+  claim every meter: Id {
+    if days.all(day => day.is_explained_by(meter)) { result.verdict is not :loss }
   }
 
   judged = days.filter(day => day.is_judged())
   unexplained = judged.sum(day => day.balance.unexplained())
   surplus = days.sum(day => if day.verdict is :surplus { -day.balance.unexplained() } else { 0 })
   allowed = allowance(judged, percent, rule)
+  prove every meter: Id {
+    if days.all(day => day.is_explained_by(meter)) {
+      unexplained <= judged.sum(day => spare_of(day.spares, meter))
+    }
+  }
+
   var suspect_meters = List<Id>()
   verdict: RowVerdict = if judged.size < rule.days {
     :unknown
@@ -203,4 +266,45 @@ fn allowance(judged: [AreaDay], percent: Percent, rule: LossRule) -> Int {
   water = judged.sum(day => day.balance.water())
   share = water.mul_div(percent, 100, :floor) else panic("a share of an Int fits")
   max(share, rule.liters * judged.size)
+}
+
+// The rest is for the claims that one wrong meter never makes a row a loss.
+
+// Whether nothing leaked on this day, and no meter but this one was wrong. All that's unexplained
+// is then what it counted beyond what flowed. If it failed, its two zones are in one area.
+spec fn is_only_fault(wrong: MeterDay, flowed: Int, meters: [MeterDay], day: BalancedDay) -> Bool {
+  error = wrong.counted() - flowed
+  wrong.joins_zones()
+    and flowed >= 0
+    and meters.count(meter => meter.id == wrong.id) == 1
+    and every area in day.areas {
+      (leads_in, leads_out) =
+        (enters(wrong.from, wrong.to, area.zones), enters(wrong.to, wrong.from, area.zones))
+      area.verdict is :unknown
+        or (missing(area.balance) == (if leads_in { error } else if leads_out { -error } else { 0 })
+          and (wrong.flow is :known(_) or not (leads_in or leads_out)))
+    }
+}
+
+spec fn missing(account: Balance) -> Int {
+  account.inflow - account.outflow - account.storage_change
+}
+
+// Whether all that's missing may have turned up beyond this meter.
+spec fn AreaDay.is_explained_by(self, meter: Id) -> Bool {
+  @verdict is :unknown or missing(@balance) <= spare_of(@spares, meter)
+}
+
+spec fn are_explained_by(rows: Rows, meter: Id) -> Bool {
+  every _, days in rows {
+    every day in days { day.is_explained_by(meter) }
+  }
+}
+
+proof fn sum_of_one(meters: [MeterDay], one: MeterDay, liters: fn(MeterDay) -> Int) {
+  claim if meters.has(one) and meters.count(meter => meter.id == one.id) == 1 {
+    meters.sum(meter => if meter.id == one.id { liters(meter) } else { 0 }) == liters(one)
+  }
+
+  if meters.size > 0 { sum_of_one(meters[..meters.size - 1], one, liters) }
 }
