@@ -1,7 +1,7 @@
 # Notes
 
 ## Open questions
-None.
+- **What should be ordered for a district whose standing is `unknown`?** Taking its counted liters from its target would order water for a meter that's only silent, against rule 4, or show a need of 0 on the strength of doubtful liters, against rules 5 and 8. So for now it has no `needed_liters` or `needed_loads`. The camp's `needed_loads` is the sum of the others', and `districts_unknown` says how many that leaves out. The owner may want the most that such a district could need shown too.
 
 ## Rules that must always hold
 1. In every zone, inflow equals outflow plus storage change plus unexplained difference, in whole liters. Zones that are merged share one such balance.
@@ -18,6 +18,8 @@ None.
 12. In a period's report, each zone's day is in exactly one row, and each row's inflow equals outflow plus storage change plus unexplained difference.
 13. In a period's report, an unmeasured day never makes a row look leaky or a district look short, and a good day never reduces a shortfall.
 14. If nothing leaks, one wrong meter between zones never makes a period's row a `loss`.
+15. The loads shown for a district always carry its `needed_liters`, with less than one load to spare.
+16. The size of the truck changes nothing but the counts of loads.
 
 ## Other rules
 The owner has decided these:
@@ -28,6 +30,7 @@ The owner has decided these:
 - A district's meter is believed when it posts the same total all day, since doubting it would hide a district that was cut off. If it's really stuck, the district seems dry and its zone leaky until an engineer reports the fault. The loss report names such meters.
 - A district's meter that comes straight from a source is believed, though no zone's balance checks it, and its `max_liters_per_hour` is optional.
 - A loss is shown even if a neighboring area is `unknown`, or is balanced with even more water to spare, since a real leak gives the same readings as a wrong meter between them. The loss names that meter as unchecked.
+- A district's need is that of the reported day alone, and nothing is carried over. Its loads are rounded up before the camp's are summed, since a truck empties at one district, and one district's spare water doesn't help another.
 - A day begins at midnight in UTC+3, which Jordan has kept all year since 2022.
 - Engineers may do everything, and issue the keys. Coordinators read, drivers post deliveries, and a sensor posts its own readings.
 
@@ -51,6 +54,7 @@ The rest:
 - A standstill next to a fall isn't a pause, and nor is one whose next rise hasn't been posted yet.
 - A district's share is of that day's new water, so shares can add up to over 100% while tanks are drawn down.
 - A shortfall is counted back for 366 days at most, and then has `may_be_longer`.
+- A `below` district's `needed_liters` are what all its liters, doubtful ones included, leave of its target. So if some are doubtful, it may really have needed more.
 - In a period's `shortfall_liters`, a `below` day lacks what all its liters, doubtful ones included, leave of its target. Such a day is short whatever flowed, so it counts even if it isn't among the `days_measured`.
 - A period's water is worked out for each judged day and then summed, so a tank that falls on one day and refills on the next still adds its fall.
 - A period's meters are followed by id, even if a new network moves or reverses one.
