@@ -144,6 +144,16 @@ pub fn Supply.standing(self) -> Standing {
   if @is_complete and @liters() < @target_liters() { :below } else { :unknown }
 }
 
+// How much more it needed to reach its target, or none if that can't be told. Going by what was
+// counted, a failed meter would pass for a shortage, and doubtful liters for having had enough.
+pub fn Supply.needed_liters(self) -> Int? {
+  match @standing() {
+    :met => 0
+    :below => @target_liters() - @liters()
+    :unknown => none
+  }
+}
+
 // The days since a district last met its target, from the first on which it's known not to have.
 pub data Shortfall { days_below: Int, days_unknown: Int }
 

@@ -18,6 +18,7 @@ data DistrictView {
   consecutive_days_below_target: Int,
   days_unknown: Int,
   may_be_longer: Bool,
+  needed_liters: Int?,
 }
 
 spec fn DistrictView.is_true_to(
@@ -92,6 +93,7 @@ fn worst_first(state: State, measured: Survey, date: time.Date) -> List<District
       consecutive_days_below_target: shortfall.days_below,
       days_unknown: shortfall.days_unknown,
       may_be_longer: histories[at].size == max_days and not histories[at].has(:met),
+      needed_liters: supply.needed_liters(),
     })
   }
 

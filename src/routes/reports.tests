@@ -121,6 +121,7 @@ test "the district that has been short for longest comes first" {
       consecutive_days_below_target: 2,
       days_unknown: 0,
       may_be_longer: false,
+      needed_liters: 10_000,
     }
 
     expect district_views("2027-02-20").all(view => view.standing is :met)
@@ -312,9 +313,11 @@ test "meters that count too much never make a short district look well supplied"
     own = taps.filter(tap => tap.district == number)
     received = own.sum(tap => Int(tap.liters))
     if received < need {
-      expect view.standing is not :met
+      expect view.standing is not :met and view.needed_liters != 0
       expect view.consecutive_days_below_target + view.days_unknown == 2
     }
+
+    if view.needed_liters is some(liters) { expect liters <= max(need - received, 0) }
 
     // Nor is it called short unless its own meters say so, or doubted by more than was overcounted.
     expect (view.standing is :below) == (received + own.sum(tap => Int(tap.overcount)) < need)

@@ -1,0 +1,135 @@
+// Scenes for what /districts says that each district still needed. Day 1 is 2026-03-01.
+import json
+import server/scenarios { Reply }
+import /src/network { District, Meter, Network }
+import /src/scenes { engineer, post_march, since_march }
+
+with scenarios
+
+//   well --bore--> station --taps-1--> d1, whose target is 70,000 liters a day
+//                     '------taps-2--> d2, whose target is 20,000
+fn camp() -> Network {
+  Network {
+    sources: ["well"],
+    zones: ["station"],
+    districts: [
+      District { id: "d1", population: 2_000 },
+      District { id: "d2", population: 1_000, target_liters_per_person: 20 },
+    ],
+    meters: [
+      Meter { id: "bore", from: "well", to: "station" },
+      Meter { id: "taps-1", from: "station", to: "d1" },
+      Meter { id: "taps-2", from: "station", to: "d2" },
+    ],
+  }
+}
+
+// Posts the same counts for days 1 and 2. The overcount is what the taps count beyond the bore.
+fn post_counts(taps_1: Int = 60_000, taps_2: Int = 20_000, overcount: Int = 0) {
+  post_march("bore", [taps_1 + taps_2 - overcount; 2])
+  post_march("taps-1", [taps_1; 2])
+  post_march("taps-2", [taps_2; 2])
+}
+
+// Posts a load that leaves the well for d1 on day 1.
+fn truck(ticket: Str, liters: Int, arrives_on: Int = 1) {
+  body = json.object()
+    .put("ticket", ticket)
+    .put("truck", "blue")
+    .put("from", "well")
+    .put("to", "d1")
+    .put("liters", liters)
+    .put("loaded_at", "2026-03-01T11:00:00+03:00")
+    .put("delivered_at", "2026-03-0{arrives_on}T12:00:00+03:00")
+  expect engineer().post("/deliveries", body.finish()).status() == 201
+}
+
+fn report(day: Int = 1) -> Reply { engineer().get("/districts?date=2026-03-0{day}") }
+
+// Shows a field that's left out as "?".
+fn figure(view: json.Node, field: Str) -> Text {
+  if view.at(field).opt_int() is some(number) { "{number}" } else { "?" }
+}
+
+// Each district's needed liters, by id.
+fn needs(day: Int = 1) -> Text {
+  reply = json.parse(report(day).body)
+  lines = reply.at("districts")
+    .items()
+    .map(view => { "{view.at("id").text()} {figure(view, "needed_liters")}" })
+
+  lines.sorted().join(", ")
+}
+
+test "a district needs what its liters leave of its target" {
+  since_march(camp(), () => {
+    post_counts()
+    expect needs() == "d1 10000, d2 0"
+  })
+}
+
+test "a district that's one liter short needs it" {
+  since_march(camp(), () => {
+    post_counts(69_999, 19_999)
+    expect needs() == "d1 1, d2 1"
+  })
+}
+
+test "one district's spare water doesn't help another" {
+  since_march(camp(), () => {
+    post_counts(taps_2: 50_000)
+    expect needs() == "d1 10000, d2 0"
+  })
+}
+
+test "a load lessens the need of the day that it arrives, unless it's void" {
+  since_march(camp(), () => {
+    post_counts()
+    truck("same-day", 8_000)
+    expect needs() == "d1 2000, d2 0"
+    expect engineer().delete("/deliveries/same-day").status() == 204
+    expect needs() == "d1 10000, d2 0"
+
+    truck("overnight", 8_000, arrives_on: 2)
+    expect needs(day: 1) == "d1 10000, d2 0"
+    expect needs(day: 2) == "d1 2000, d2 0"
+  })
+}
+
+test "each day's need goes by its own districts and populations" {
+  var grown = camp()
+  grown.districts[0].population = 3_000
+  grown.districts.push(District { id: "d3", population: 100 })
+  since_march(camp(), () => {
+    post_counts()
+    expect engineer().put("/networks/2026-03-02", json.encode(grown)).status() == 204
+    expect needs(day: 2) == "d1 45000, d2 0, d3 3500"
+    expect needs(day: 1) == "d1 10000, d2 0"
+  })
+}
+
+test "a failed meter leaves a district's need untold, unless the rest was enough" {
+  since_march(camp(), () => {
+    post_counts(taps_2: 19_000)
+    expect needs(day: 3) == "d1 ?, d2 ?"
+
+    expect engineer().put("/faults/taps-1/2026-03-01", "\{}").status() == 204
+    truck("nearly", 69_999)
+    expect needs() == "d1 ?, d2 1000"
+    truck("enough", 1)
+    expect needs() == "d1 0, d2 1000"
+  })
+}
+
+test "doubtful liters never bring a district's need down to nothing" {
+  since_march(camp(), () => {
+    post_counts(taps_2: 40_000, overcount: 20_000)
+    expect report().int_at("districts.0.doubtful_liters") == 20_000
+    expect needs() == "d1 10000, d2 0"
+
+    truck("as-counted", 10_000)
+    expect needs() == "d1 ?, d2 0"
+    truck("for-the-doubt", 20_000)
+    expect needs() == "d1 0, d2 0"
+  })
+}
