@@ -1,5 +1,6 @@
 // What each district received, and how that compares with its target.
 import ./areas { Area }
+import ./delivery { Load }
 import ./network { District, Id, Place }
 import ./survey { MeterDay, Survey }
 
@@ -152,6 +153,10 @@ pub fn Supply.needed_liters(self) -> Int? {
     :below => @target_liters() - @liters()
     :unknown => none
   }
+}
+
+pub fn Supply.needed_loads(self, truck_liters: Load) -> Int? {
+  @needed_liters().map(liters => liters.ceil_div(truck_liters))
 }
 
 // The days since a district last met its target, from the first on which it's known not to have.

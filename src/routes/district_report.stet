@@ -1,7 +1,14 @@
 // Which districts receive too little.
 part of reports
 
-data DistrictReport is Json { date: time.Date, districts: List<DistrictView> }
+data DistrictQuery is http.Query { date: Day?, truck_liters: Load = 8_000 }
+
+data DistrictReport is Json {
+  date: time.Date,
+  needed_loads: Int,
+  districts_unknown: Int?,  // How many that order leaves out, if it leaves out any.
+  districts: List<DistrictView>,
+}
 
 data DistrictView {
   id: Id,
@@ -19,6 +26,7 @@ data DistrictView {
   days_unknown: Int,
   may_be_longer: Bool,
   needed_liters: Int?,
+  needed_loads: Int?,
 }
 
 spec fn DistrictView.is_true_to(
@@ -48,16 +56,28 @@ spec fn DistrictView.is_true_to(
 
 type Hours = Decimal(2)
 
-fn show_districts(_: Reader, request: Request, wanted: OnDay) -> DistrictReport {
+fn show_districts(_: Reader, request: Request, wanted: DistrictQuery) -> DistrictReport {
   day = report_day(wanted.date)
-  database.read(request, state => district_report(state, day))
+  database.read(request, state => district_report(state, day, wanted.truck_liters))
 }
 
-fn district_report(state: State, date: time.Date) -> DistrictReport {
-  DistrictReport { date, districts: worst_first(state, required_survey(state, date), date) }
+fn district_report(state: State, date: time.Date, truck_liters: Load) -> DistrictReport {
+  views = worst_first(state, required_survey(state, date), date, truck_liters)
+  unknown = views.count(view => view.needed_loads is none)
+  DistrictReport {
+    date,
+    needed_loads: views.filter_map(view => view.needed_loads).sum(),
+    districts_unknown: if unknown > 0 { unknown } else { none },
+    districts: views,
+  }
 }
 
-fn worst_first(state: State, measured: Survey, date: time.Date) -> List<DistrictView> {
+fn worst_first(
+  state: State,
+  measured: Survey,
+  date: time.Date,
+  truck_liters: Load,
+) -> List<DistrictView> {
   // No district is left out, and each is shown with its own liters and the standing that they give.
   claim result.size == measured.network.districts.size
   claim every district in measured.network.districts {
@@ -94,6 +114,7 @@ fn worst_first(state: State, measured: Survey, date: time.Date) -> List<District
       days_unknown: shortfall.days_unknown,
       may_be_longer: histories[at].size == max_days and not histories[at].has(:met),
       needed_liters: supply.needed_liters(),
+      needed_loads: supply.needed_loads(truck_liters),
     })
   }
 

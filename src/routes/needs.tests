@@ -44,41 +44,72 @@ fn truck(ticket: Str, liters: Int, arrives_on: Int = 1) {
   expect engineer().post("/deliveries", body.finish()).status() == 201
 }
 
-fn report(day: Int = 1) -> Reply { engineer().get("/districts?date=2026-03-0{day}") }
+fn report(day: Int = 1, query: Str = "") -> Reply {
+  engineer().get("/districts?date=2026-03-0{day}{query}")
+}
 
 // Shows a field that's left out as "?".
 fn figure(view: json.Node, field: Str) -> Text {
   if view.at(field).opt_int() is some(number) { "{number}" } else { "?" }
 }
 
-// Each district's needed liters, by id.
-fn needs(day: Int = 1) -> Text {
-  reply = json.parse(report(day).body)
-  lines = reply.at("districts")
-    .items()
-    .map(view => { "{view.at("id").text()} {figure(view, "needed_liters")}" })
+// Each district's needed liters and loads, by id, and then the camp's order.
+fn needs(day: Int = 1, query: Str = "") -> Text {
+  reply = json.parse(report(day, query).body)
+  lines = reply.at("districts").items().map(view => {
+    "{view.at("id").text()} {figure(view, "needed_liters")} {figure(view, "needed_loads")}"
+  })
 
-  lines.sorted().join(", ")
+  left_out = if reply.at("districts_unknown").opt_int() is some(count) {
+    " without {count}"
+  } else {
+    ""
+  }
+
+  "{lines.sorted().join(", ")}, camp {reply.at("needed_loads").int()}{left_out}"
 }
 
 test "a district needs what its liters leave of its target" {
   since_march(camp(), () => {
     post_counts()
-    expect needs() == "d1 10000, d2 0"
+    expect needs() == "d1 10000 2, d2 0 0, camp 2"
   })
 }
 
-test "a district that's one liter short needs it" {
+test "loads are rounded up, and a truck holds 1 to 100,000 liters" {
+  since_march(camp(), () => {
+    post_counts()
+    for (size, loads) in [(10_000, 1), (9_999, 2), (1, 10_000), (100_000, 1)] {
+      expect needs(query: "&truck_liters={size}") == "d1 10000 {loads}, d2 0 0, camp {loads}"
+    }
+
+    for size in ["0", "100001", "-1", "2.5", "big", ""] {
+      reply = report(query: "&truck_liters={size}")
+      expect reply.status() == 400 and reply.text_at("field") == "truck_liters"
+    }
+
+    expect engineer().get("/balance?truck_liters=big").status() == 200
+  })
+}
+
+test "a truck holds 8,000 liters unless another size is given" {
+  since_march(camp(), () => {
+    post_counts(62_000, 11_999)
+    expect needs() == "d1 8000 1, d2 8001 2, camp 3"
+  })
+}
+
+test "each district that's one liter short needs a load of its own" {
   since_march(camp(), () => {
     post_counts(69_999, 19_999)
-    expect needs() == "d1 1, d2 1"
+    expect needs() == "d1 1 1, d2 1 1, camp 2"
   })
 }
 
 test "one district's spare water doesn't help another" {
   since_march(camp(), () => {
     post_counts(taps_2: 50_000)
-    expect needs() == "d1 10000, d2 0"
+    expect needs() == "d1 10000 2, d2 0 0, camp 2"
   })
 }
 
@@ -86,13 +117,13 @@ test "a load lessens the need of the day that it arrives, unless it's void" {
   since_march(camp(), () => {
     post_counts()
     truck("same-day", 8_000)
-    expect needs() == "d1 2000, d2 0"
+    expect needs() == "d1 2000 1, d2 0 0, camp 1"
     expect engineer().delete("/deliveries/same-day").status() == 204
-    expect needs() == "d1 10000, d2 0"
+    expect needs() == "d1 10000 2, d2 0 0, camp 2"
 
     truck("overnight", 8_000, arrives_on: 2)
-    expect needs(day: 1) == "d1 10000, d2 0"
-    expect needs(day: 2) == "d1 2000, d2 0"
+    expect needs(day: 1) == "d1 10000 2, d2 0 0, camp 2"
+    expect needs(day: 2) == "d1 2000 1, d2 0 0, camp 1"
   })
 }
 
@@ -103,21 +134,21 @@ test "each day's need goes by its own districts and populations" {
   since_march(camp(), () => {
     post_counts()
     expect engineer().put("/networks/2026-03-02", json.encode(grown)).status() == 204
-    expect needs(day: 2) == "d1 45000, d2 0, d3 3500"
-    expect needs(day: 1) == "d1 10000, d2 0"
+    expect needs(day: 2) == "d1 45000 6, d2 0 0, d3 3500 1, camp 7"
+    expect needs(day: 1) == "d1 10000 2, d2 0 0, camp 2"
   })
 }
 
 test "a failed meter leaves a district's need untold, unless the rest was enough" {
   since_march(camp(), () => {
     post_counts(taps_2: 19_000)
-    expect needs(day: 3) == "d1 ?, d2 ?"
+    expect needs(day: 3) == "d1 ? ?, d2 ? ?, camp 0 without 2"
 
     expect engineer().put("/faults/taps-1/2026-03-01", "\{}").status() == 204
     truck("nearly", 69_999)
-    expect needs() == "d1 ?, d2 1000"
+    expect needs() == "d1 ? ?, d2 1000 1, camp 1 without 1"
     truck("enough", 1)
-    expect needs() == "d1 0, d2 1000"
+    expect needs() == "d1 0 0, d2 1000 1, camp 1"
   })
 }
 
@@ -125,11 +156,11 @@ test "doubtful liters never bring a district's need down to nothing" {
   since_march(camp(), () => {
     post_counts(taps_2: 40_000, overcount: 20_000)
     expect report().int_at("districts.0.doubtful_liters") == 20_000
-    expect needs() == "d1 10000, d2 0"
+    expect needs() == "d1 10000 2, d2 0 0, camp 2"
 
     truck("as-counted", 10_000)
-    expect needs() == "d1 ?, d2 0"
+    expect needs() == "d1 ? ?, d2 0 0, camp 0 without 1"
     truck("for-the-doubt", 20_000)
-    expect needs() == "d1 0, d2 0"
+    expect needs() == "d1 0 0, d2 0 0, camp 0"
   })
 }

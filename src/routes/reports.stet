@@ -9,6 +9,7 @@ import /src/alignment { Failure }
 import /src/area_totals { AreaTotal }
 import /src/areas { Area, Verdict }
 import /src/calendar { Day }
+import /src/delivery { Load }
 import /src/district_totals { DistrictTotal }
 import /src/districts { Standing, Supply, Tenths }
 import /src/ledger

@@ -122,6 +122,7 @@ test "the district that has been short for longest comes first" {
       days_unknown: 0,
       may_be_longer: false,
       needed_liters: 10_000,
+      needed_loads: 2,
     }
 
     expect district_views("2027-02-20").all(view => view.standing is :met)
@@ -306,7 +307,8 @@ test "meters that count too much never make a short district look well supplied"
   needs: [Need; 2],
   silent_inlet: ZoneNumber?,
 ) {
-  report = district_report(camp_with(taps, needs, silent_inlet), fixtures.date("2027-02-11"))
+  state = camp_with(taps, needs, silent_inlet)
+  report = district_report(state, fixtures.date("2027-02-11"), truck_liters: 8_000)
   for number, need in needs {
     view =
       report.districts.first_where(each => each.id == "district-{number}") else panic("no view")
@@ -325,6 +327,22 @@ test "meters that count too much never make a short district look well supplied"
       expect view.standing is :met
     }
   }
+}
+
+fn DistrictReport.without_loads(self) -> DistrictReport {
+  views = @districts.map(view => DistrictView { ..view, needed_loads: none })
+  DistrictReport { ..self, needed_loads: 0, districts: views }
+}
+
+test "the size of the truck changes nothing but the counts of loads" (
+  taps: Taps,
+  needs: [Need; 2],
+  silent_inlet: ZoneNumber?,
+  truck_liters: Load,
+) {
+  (state, day) = (camp_with(taps, needs, silent_inlet), fixtures.date("2027-02-11"))
+  expect district_report(state, day, truck_liters).without_loads()
+    == district_report(state, day, truck_liters: 1).without_loads()
 }
 
 fn loss_views(query: Str) -> List<LossView> {
