@@ -134,10 +134,12 @@ def check_reports(zones, days, trucks):
     [loss] = report(f"/losses?date={date}&days=366")["losses"]
     assert (loss["zones"], loss["days_with_loss"]) == (["zone-2", "zone-5"], days)
 
-    [worst, *others] = report(f"/districts?date={date}")["districts"]
+    daily = report(f"/districts?date={date}")
+    [worst, *others] = daily["districts"]
     assert (worst["id"], worst["consecutive_days_below_target"]) == (f"district-{zones - 1}", days)
     assert (worst["liters_per_person"], worst["hours_of_supply"]) == (18, 6)
     assert all(district["standing"] == "met" for district in others)
+    assert (worst["needed_liters"], worst["needed_loads"], daily["needed_loads"]) == (68_000, 9, 9)
 
     period = report(f"/period?from={START.date()}&to={date}")
     assert period["camp"]["supply_liters"] == days * balance["camp"]["supply_liters"]

@@ -139,6 +139,16 @@ test "each day's need goes by its own districts and populations" {
   })
 }
 
+test "the largest need is counted in the smallest loads" {
+  districts = List.filled_by(200, at => {
+    District { id: "d{at}", population: 10_000_000, target_liters_per_person: 10_000 }
+  })
+
+  since_march(Network { sources: [], zones: [], districts, meters: [] }, () => {
+    expect report(query: "&truck_liters=1").int_at("needed_loads") == 20_000_000_000_000
+  })
+}
+
 test "a failed meter leaves a district's need untold, unless the rest was enough" {
   since_march(camp(), () => {
     post_counts(taps_2: 19_000)

@@ -1,5 +1,5 @@
-// Draws each day of two districts, and compares the runs that /districts reports with a plain
-// count.
+// Draws each day of two districts, and compares the runs and needs that /districts reports with a
+// plain count.
 import json
 import server/scenarios
 import /src/made_up_camp { date_of }
@@ -71,7 +71,11 @@ data Row is json.Json {
   standing: Text = "",
   consecutive_days_below_target: Int = 0,
   days_unknown: Int = 0,
+  needed_liters: Int? = none,
+  needed_loads: Int? = none,
 }
+
+const truck_liters = 2
 
 // The server counts back from a report's day, and this counts forward from the first.
 fn Row.add_day(edit self, day: DistrictDay) {
@@ -84,6 +88,12 @@ fn Row.add_day(edit self, day: DistrictDay) {
   } else if @consecutive_days_below_target > 0 {
     @days_unknown += 1
   }
+
+  var liters = 0, loads = 0
+  while day.counted() + liters < day.population { liters += 1 }
+  while loads * truck_liters < liters { loads += 1 }
+  @needed_liters = if @standing == "unknown" { none } else { liters }
+  @needed_loads = if @standing == "unknown" { none } else { loads }
 }
 
 test "each district's run of days below target is what counting day by day gives" (days: Days) {
@@ -100,8 +110,10 @@ test "each district's run of days below target is what counting day by day gives
         (-rows[number].consecutive_days_below_target, tenths)
       })
 
-      listed = engineer().get("/districts?date={date_of(at)}").json_at("districts")
-      expect json.decode<List<Row>>(listed) == worst_first.map(number => copy rows[number])
+      expected = worst_first.map(number => copy rows[number])
+      reply = engineer().get("/districts?date={date_of(at)}&truck_liters={truck_liters}")
+      expect json.decode<List<Row>>(reply.json_at("districts")) == expected
+      expect reply.int_at("needed_loads") == expected.sum(row => row.needed_loads else 0)
     }
   })
 }
