@@ -148,6 +148,14 @@ pub fn Supply.standing(self) -> Standing {
 // How much more it needed to reach its target, or none if that can't be told. Going by what was
 // counted, a failed meter would pass for a shortage, and doubtful liters for having had enough.
 pub fn Supply.needed_liters(self) -> Int? {
+  // Water is never ordered because a meter failed, nor withheld because of liters in doubt.
+  spec target = @district.population * @district.target_liters_per_person
+  claim if result is some(liters) and liters > 0 {
+    @is_complete and @piped + @trucked + liters <= target
+  }
+
+  claim if result == some(0) { @piped + @trucked - @doubtful >= target }
+
   match @standing() {
     :met => 0
     :below => @target_liters() - @liters()

@@ -52,6 +52,14 @@ spec fn DistrictView.is_true_to(
     and @liters_per_person.units == (liters * 10).floor_div(district.population)
     and (@standing is :met) == (liters - @doubtful_liters >= needed)
     and (@standing is :below) == (liters < needed and not has_failed_meter)
+    and (@needed_liters is none) == (@standing is :unknown)
+    and if @needed_liters is some(more) { more == max(needed - liters, 0) }
+}
+
+// Its loads carry what it needed, with less than one load to spare.
+spec fn DistrictView.has_right_loads(self, truck_liters: Int) -> Bool {
+  more = @needed_liters else return @needed_loads is none
+  @needed_loads is some(loads) and 0 <= loads * truck_liters - more < truck_liters
 }
 
 type Hours = Decimal(2)
@@ -62,6 +70,17 @@ fn show_districts(_: Reader, request: Request, wanted: DistrictQuery) -> Distric
 }
 
 fn district_report(state: State, date: time.Date, truck_liters: Load) -> DistrictReport {
+  claim if succeeds {
+    every view in result.districts { view.has_right_loads(truck_liters) }
+  }
+
+  // The order is the sum of the loads that are shown, and never leaves a district out unsaid.
+  claim if succeeds {
+    result.needed_loads == result.districts.sum(view => view.needed_loads else 0)
+      and (result.districts_unknown else 0)
+        == result.districts.count(view => view.needed_loads is none)
+  }
+
   views = worst_first(state, required_survey(state, date), date, truck_liters)
   unknown = views.count(view => view.needed_loads is none)
   DistrictReport {
@@ -84,6 +103,8 @@ fn worst_first(
     result.any(view => view.is_true_to(measured, areas.balance(measured), district))
   }
 
+  claim every view in result { view.has_right_loads(truck_liters) }
+
   balanced = areas.balance(measured)
   camp_supply = measured.known_supply()
   histories = standings_until_met(state, measured.network.districts, date)
@@ -91,6 +112,7 @@ fn worst_first(
   var views = List<DistrictView>()
   for at, district in measured.network.districts {
     invariant views.size == at
+    invariant every view in views { view.has_right_loads(truck_liters) }
     invariant every done in 0..at {
       views[done].is_true_to(measured, balanced, measured.network.districts[done])
     }
