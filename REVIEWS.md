@@ -37,7 +37,7 @@ Right answer: the meter counted 120,000 liters, at a quarter of its limit. The d
 What it did: the meter is `too_fast`. The district is `unknown`, with 0 piped liters and no hours, and the camp's order is 0 loads, with `districts_unknown` 1. A limit of 59,999 gives the same.
 
 ### For the owner to decide
-These follow from rules or gaps that README.md or NOTES.md give, but could hurt a user. The first five come with no warning in `/districts` or `/losses`.
+These follow from rules or gaps that README.md or NOTES.md give, but could hurt a user. The first four come with no warning in `/districts` or `/losses`.
 
 1. **A closed valve can make a short district `met`.** `east` takes in 40,000 from the source, and its meter to 2,000 people overcounts, at 70,000. The district is rightly `unknown`. Now add a valve that counts 0, into `east` from a zone whose 400,000 balance exactly. The valve is `possibly_stuck`, though that zone is missing nothing. The merged area is `balanced`, and the district is `met`, with nothing doubtful and 0 loads. Should a merge clear a doubt (rules 5 and 8)?
 2. **A closed valve can hide a leak of half a zone's water.** `east` takes in 40,000 from the source and delivers 20,000. `station` takes in 500,000, and its district's meter reads 4% high, at 520,000. A valve from `station` into `east` counts 0, so it can't have made the loss by counting too much. Yet it's `contradicted`, and after 30 days neither `/losses` nor `/period` shows anything.
