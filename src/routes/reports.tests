@@ -472,6 +472,38 @@ test "a surplus that a leaking zone shares with its neighbor doesn't clear the l
   })
 }
 
+//   well --bore--> east --taps--> d1
+fn one_zone_camp() -> Network {
+  meters = [
+    Meter { id: "bore", from: "well", to: "east" },
+    Meter { id: "taps", from: "east", to: "d1" },
+  ]
+
+  Network { ..line_camp(), zones: ["east"], meters }
+}
+
+test "a leak is reported in a zone that's supplied on two days in three" {
+  since_march(one_zone_camp(), () => {
+    supplied = List.filled_by(30, day => if day % 3 == 2 { 0 } else { 200_000 })
+    post_march("bore", supplied)
+    post_march("taps", supplied.map(liters => liters / 2))
+    expect loss_summary("2026-03-30") == "[east 20 2000000 1-29] unjudged [east]"
+    expect area_summary("2026-03-30") == "east balanced 0"
+
+    month = engineer().get("/period?from=2026-03-01&to=2026-03-30")
+    expect month.int_at("areas.0.days_balanced") == 10
+  })
+}
+
+test "a day clears a leak only if it had more water than the rule's liters" {
+  (trickle, expected) = each((500, "[east 3 300000 1-3] unjudged [east]"), (501, "[] unjudged []"))
+  since_march(one_zone_camp(), () => {
+    post_march("bore", [200_000, 200_000, 200_000, trickle])
+    post_march("taps", [100_000, 100_000, 100_000, trickle])
+    expect loss_summary("2026-03-04") == expected
+  })
+}
+
 // The one loss on 2026-03-03, which has lasted three days: its zones, its liters, and its idle and
 // unchecked meters.
 fn named_meters() -> Text {
