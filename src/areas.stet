@@ -8,7 +8,8 @@ import ./survey { MeterDay, Survey }
 // its tanks, or a meter on its edge, has failed, since what that missed is in its difference too.
 pub type Verdict = balanced | loss | surplus | unknown
 
-pub data Area { zones: List<Id>, balance: Balance, verdict: Verdict }
+// A dry area is balanced, but had too little water to show a loss, so it may leak all the same.
+pub data Area { zones: List<Id>, balance: Balance, verdict: Verdict, is_dry: Bool }
 
 // Whether these zones have a failed tank, or a failed meter to or from anything but a zone.
 pub spec fn is_unmeasured(survey: Survey, zones: [Id]) -> Bool {
@@ -66,6 +67,20 @@ pub fn balance(survey: Survey) -> List<Area> {
       or area.verdict == verdict_by(survey.network.loss_rule, inflow, outflow, storage_change)
   }
 
+  claim every area in result {
+    water = area.balance.inflow - min(area.balance.storage_change, 0)
+    area.is_dry == (area.verdict is :balanced and water <= survey.network.loss_rule.liters)
+  }
+
+  // No area passes for sound if it could have lost every liter and still been balanced, unless the
+  // rule allows that of any amount.
+  claim every area in result {
+    rule = survey.network.loss_rule
+    if area.verdict is :balanced and not area.is_dry and rule.percent < 100 {
+      verdict_by(rule, area.balance.inflow, 0, min(area.balance.storage_change, 0)) is :loss
+    }
+  }
+
   // No area ends at a failed meter between two of the network's zones.
   claim every area in result {
     every meter in survey.meters {
@@ -118,7 +133,8 @@ pub fn balance(survey: Survey) -> List<Area> {
       judge(account, survey.network.loss_rule)
     }
 
-    Area { zones, balance: account, verdict }
+    is_dry = verdict is :balanced and account.water() <= survey.network.loss_rule.liters
+    Area { zones, balance: account, verdict, is_dry }
   })
 }
 

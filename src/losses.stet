@@ -71,22 +71,25 @@ spec fn LossDay.may_go_on(self, history: [BalancedDay]) -> Bool {
   }
 }
 
-// Whether the zone was in the network on each of the latest days, and was balanced on none of them.
-spec fn is_never_balanced(zone: Id, history: [BalancedDay], day_count: Int) -> Bool {
+// Whether the zone was in the network on each of the latest days, and was either dry or not
+// balanced on each.
+spec fn is_never_sound(zone: Id, history: [BalancedDay], day_count: Int) -> Bool {
   every age, day in history {
     if age < day_count {
-      any area in day.areas { area.zones.has(zone) and area.verdict is not :balanced }
+      any area in day.areas {
+        area.zones.has(zone) and (area.verdict is not :balanced or area.is_dry)
+      }
     }
   }
 }
 
 // Whether the run has each of one day's losses within these zones, unless all of that loss's zones
-// have since been balanced or left the network.
+// have since been found sound or left the network.
 spec fn has_lasting_losses(run: [LossDay], zones: [Id], history: [BalancedDay], age: Int) -> Bool {
   history.get(age) is some(day) and every area in day.areas {
     loss = LossDay { date: day.date, area }
     every zone in area.zones {
-      if loss.is_loss_within(zones) and is_never_balanced(zone, history, age) { run.has(loss) }
+      if loss.is_loss_within(zones) and is_never_sound(zone, history, age) { run.has(loss) }
     }
   }
 }
@@ -180,7 +183,7 @@ fn current_run(history: [BalancedDay], zones: [Id]) -> List<LossDay> {
     day.is_from(history) and day.is_loss_within(zones) and day.may_go_on(history)
   }
 
-  // Only a balanced day ends a run. One that's unknown or has a surplus never does.
+  // Only a balanced day ends a run. One that's dry, is unknown or has a surplus never does.
   claim every age in 0..history.size { has_lasting_losses(result, zones, history, age) }
 
   inside = Set.of(zones)
@@ -195,7 +198,7 @@ fn current_run(history: [BalancedDay], zones: [Id]) -> List<LossDay> {
     }
 
     invariant every zone in zones {
-      if is_never_balanced(zone, history, age) { suspects.has(zone) }
+      if is_never_sound(zone, history, age) { suspects.has(zone) }
     }
 
     invariant every done in 0..age { has_lasting_losses(run, zones, history, done) }
@@ -203,13 +206,13 @@ fn current_run(history: [BalancedDay], zones: [Id]) -> List<LossDay> {
     suspects.retain(zone => day.area_of(zone) is some(area) and not clears(area, inside))
     prove every zone in zones {
       every older in age..history.size {
-        if older > age and is_never_balanced(zone, history, older) { suspects.has(zone) }
+        if older > age and is_never_sound(zone, history, older) { suspects.has(zone) }
       }
     }
 
     prove every area in day.areas {
       every zone in area.zones {
-        if area.verdict is :loss and zones.has(zone) and is_never_balanced(zone, history, age) {
+        if area.verdict is :loss and zones.has(zone) and is_never_sound(zone, history, age) {
           suspects.has(zone)
         }
       }

@@ -5,18 +5,18 @@ import ./ledger { Balance }
 import ./plain_losses { plain_runs }
 
 // Each letter is a zone, and each word an area. It ends with ! for a loss of 100 liters, ~ for one
-// within the tolerance, = for none, - for a surplus, or ? for unknown.
+// within the tolerance, = for none, _ for dry, - for a surplus, or ? for unknown.
 fn area_of(word: Str) -> Area {
   (verdict, inflow) = match word[word.size - 1] {
     '!' => (Verdict.loss, 100)
     '~' => (Verdict.balanced, 100)
-    '=' => (Verdict.balanced, 0)
+    '=' | '_' => (Verdict.balanced, 0)
     '-' => (Verdict.surplus, -100)
     else => (Verdict.unknown, 100)
   }
 
   zones = word[..word.size - 1].char_list().map(letter => Id("{letter}"))
-  Area { zones, balance: Balance { inflow }, verdict }
+  Area { zones, balance: Balance { inflow }, verdict, is_dry: word.has('_') }
 }
 
 // Takes the days latest first.
@@ -70,10 +70,10 @@ test "a zone that has left the network isn't reported" {
 
 // The tests below draw how three zones were merged on each day, and what each area showed.
 const mergings: List<Text> = ["a b c", "ab c", "a cb", "ca b", "abc"]
-const marks = "!!!!?~=-"
+const marks = "!!!!?~=-_"
 
 type Merging = Int where 0 <= it < 5
-type Mark = Int where 0 <= it < 8
+type Mark = Int where 0 <= it < 9
 data DrawnDay { merging: Merging, shown: [Mark; 3] }
 type DrawnDays = List<DrawnDay> where it.size <= 10
 type MinDays = Int where 1 <= it <= 4
@@ -107,9 +107,12 @@ test "a day with no readings changes no persistent loss" (
   expect persistent(days, min_days) == without
 }
 
-test "a surplus counts just as an unknown day does" (drawn: DrawnDays, min_days: MinDays) {
+test "a surplus or a dry day counts just as an unknown day does" (
+  drawn: DrawnDays,
+  min_days: MinDays,
+) {
   days = spelled(drawn)
-  as_unknown = days.map(day => day.replace("-", "?"))
+  as_unknown = days.map(day => day.replace("-", "?").replace("_", "?"))
   expect persistent(days.map(day => day[..]), min_days)
     == persistent(as_unknown.map(day => day[..]), min_days)
 }

@@ -1,8 +1,8 @@
 // A plain version of the rules in NOTES.md on persistent losses, for the zones a, b and c.
 //
 // A day is a text such as "ab! c=", in which each letter is a zone and each word an area. A word
-// ends with ! for a loss, ~ for one within the tolerance, = for none, - for a surplus, or ? for
-// unknown. Days come latest first, so a day's position is its age.
+// ends with ! for a loss, ~ for one within the tolerance, = for none, _ for dry, - for a surplus,
+// or ? for unknown. Days come latest first, so a day's position is its age.
 
 pub data PlainLoss { age: Int, zones: Text }
 pub data PlainRun { zones: Text, losses: List<PlainLoss> }

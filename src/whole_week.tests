@@ -88,12 +88,18 @@ fn Camp.account(self, area: Str, day: Int) -> Account {
   account
 }
 
+fn Account.water(self) -> Int { @inflow - min(@storage_change, 0) }
+
 fn Camp.verdict(self, account: Account) -> Text {
   if not account.is_complete { return "unknown" }
 
-  water = account.inflow - min(account.storage_change, 0)
-  is_large = account.missing > @rule.liters and account.missing * 100 > water * @rule.percent
+  is_large =
+    account.missing > @rule.liters and account.missing * 100 > account.water() * @rule.percent
   if is_large { "loss" } else { "balanced" }
+}
+
+fn Camp.is_dry(self, account: Account) -> Bool {
+  @verdict(account) == "balanced" and account.water() <= @rule.liters
 }
 
 fn Camp.counted(self, day: Int, is_wanted: fn(Pipe) -> Bool) -> Int {
@@ -166,6 +172,7 @@ fn Camp.spelled(self, day: Int) -> Text {
     area + match @verdict(account)[..] {
       "unknown" => "?"
       "loss" => "!"
+      _ if @is_dry(account) => "_"
       else => if account.missing > 0 { "~" } else { "=" }
     }
   })
@@ -212,7 +219,11 @@ fn Camp.check_losses(self, day: Int, period: Int) {
   largest_first = views.sorted_by(((liters, _)) => -liters).map(((_, view)) => copy view)
   expect reply.json_at("losses") == json_list(largest_first)
 
-  unjudged = @areas(day).filter(area => not @account(area, day).is_complete)
+  unjudged = @areas(day).filter(area => {
+    account = @account(area, day)
+    not account.is_complete or @is_dry(account)
+  })
+
   expect reply.json_at("unjudged_zones") == json.encode(unjudged.flat_map(area => zones_in(area)))
 }
 

@@ -51,10 +51,11 @@ fn loss_report(state: State, date: time.Date, day_count: DayCount) -> LossReport
 
 // Without these, a camp whose meters had all failed would seem to have no losses.
 fn unjudged_zones(balanced: [Area]) -> List<Id> {
-  // A zone passes for checked just when its area was found to be balanced or to lose water.
+  // A zone passes for checked just when its area lost water, or was balanced and not dry.
   claim every zone: Id {
-    result.has(zone)
-      == balanced.any(area => area.zones.has(zone) and area.verdict is not :balanced | :loss)
+    result.has(zone) == balanced.any(
+      area => area.zones.has(zone) and (area.verdict is not :balanced | :loss or area.is_dry)
+    )
   }
 
   balanced.filter(area => area.verdict is :surplus | :unknown).flat_map(area => area.zones)

@@ -1,6 +1,6 @@
 import server/scenarios
 import /src/fixtures { line_camp, put_readings, readings_of, small_camp_json }
-import /src/network { LossRule, Meter, Network, Percent, Tank }
+import /src/network { LossRule, Meter, Network, Percent, SensorKind, Tank }
 import /src/scenes {
   area_summary, engineer, post_days, post_daily_flows, post_march, since_march, with_small_camp,
 }
@@ -502,6 +502,50 @@ test "a day clears a leak only if it had more water than the rule's liters" {
     post_march("taps", [100_000, 100_000, 100_000, trickle])
     expect loss_summary("2026-03-04") == expected
   })
+}
+
+// What came in and what was drawn from the tank, what of that was lost, and that day's rule.
+type Hundreds = Int where 0 <= it <= 3
+data LeanDay { piped: Hundreds, drawn: Hundreds, is_all_lost: Bool, rule_liters: Hundreds }
+type LeanDays = List<LeanDay> where 1 <= it.size <= 6
+
+test "a run of losses ends only on a day that had enough water to show one" (days: LeanDays) {
+  var camp = one_zone_camp(), state = State(), run = 0, came = 0, left = 0, level = 4_000
+  camp.tanks = [Tank { ..fixtures.small_camp().tanks[0], zone: "east" }]
+  for (kind, id, value) in [
+    (SensorKind.meter, "bore", 0),
+    (:meter, "taps", 0),
+    (SensorKind.tank, "tower", level),
+  ] {
+    put_readings(edit state, kind, id, readings_of([(0, value)]))
+  }
+
+  for at, day in days {
+    date = calendar.plus_days(fixtures.date("2027-02-10"), at)
+    camp.loss_rule = LossRule { liters: 100 * day.rule_liters, days: 1 }
+    state.networks.put(date, camp)
+
+    water = 100 * (day.piped + day.drawn)
+    came += 100 * day.piped
+    left += if day.is_all_lost { 0 } else { water }
+    level -= 2 * day.drawn
+    for (kind, id, value) in [
+      (SensorKind.meter, "bore", came),
+      (SensorKind.meter, "taps", left),
+      (SensorKind.tank, "tower", level),
+    ] {
+      put_readings(edit state, kind, id, readings_of([(1_440 * (at + 1), value)]))
+    }
+
+    can_show_loss = water > camp.loss_rule.liters
+    if can_show_loss {
+      run = if day.is_all_lost { run + 1 } else { 0 }
+    }
+
+    report = loss_report(state, date, 30)
+    expect report.losses.sum(loss => loss.days_with_loss) == run
+    expect report.unjudged_zones.is_empty() == can_show_loss
+  }
 }
 
 // The one loss on 2026-03-03, which has lasted three days: its zones, its liters, and its idle and
