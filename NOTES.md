@@ -20,13 +20,14 @@
 14. If nothing leaks, one wrong meter between zones never makes a period's row a `loss`.
 15. The loads shown for a district always carry its `needed_liters`, with less than one load to spare.
 16. The size of the truck changes nothing but the counts of loads.
+17. A day on which an area had too little water to show a loss never ends a run of losses.
 
 ## Other rules
 The owner has decided these:
 - A district isn't a zone. A zone is a stretch of pipes and tanks with meters around it. A district is where people live, and what passes its meter, or is trucked to it, has reached them. So a leak beyond a district's meter isn't seen.
 - Each district has its own target. It's 35 liters per person per day unless the engineers give another.
 - A persistent loss is more than 10% of an area's water and more than 500 liters, on 3 days with no sound day between them. Engineers can set all three numbers.
-- A day that's `unknown` doesn't end a run of bad days, and doesn't add to it either. In a run of losses, a `surplus` day counts the same way, whether the zone stood alone or was merged. Otherwise a broken meter would clear an alarm.
+- A day that's `unknown` doesn't end a run of bad days, and doesn't add to it either. In a run of losses, a `surplus` day or a dry one counts the same way, whether the zone stood alone or was merged. Otherwise a broken meter, or a day with no supply, would clear an alarm.
 - A district's meter is believed when it posts the same total all day, since doubting it would hide a district that was cut off. If it's really stuck, the district seems dry and its zone leaky until an engineer reports the fault. The loss report names such meters.
 - A district's meter that comes straight from a source is believed, though no zone's balance checks it, and its `max_liters_per_hour` is optional.
 - A loss is shown even if a neighboring area is `unknown`, or is balanced with even more water to spare, since a real leak gives the same readings as a wrong meter between them. The loss names that meter as unchecked.
@@ -44,7 +45,7 @@ The rest:
 - A meter between zones is `possibly_stuck` if it counted nothing and the area beyond it has a surplus, or is unknown while the area before it has no surplus. It's `contradicted` if one side has a loss, and the other has a surplus or a difference that cancels the loss.
 - A pipe with no meter is described as a meter that never posts.
 - An area's water, for the loss rule, is its inflow plus any fall in its storage.
-- A day's loss stops counting once each of its zones has had a sound day since, on which its area was balanced. If that area had zones from outside the persistent loss, it has to have nothing missing at all.
+- A day's loss stops counting once each of its zones has had a sound day since, on which its area was balanced and not dry. If that area had zones from outside the persistent loss, it has to have nothing missing at all.
 - No liter is in two persistent losses. The smallest area that has enough days gets it, or of two that are the same size, the one that last lost water as one area.
 - Several zones share a persistent loss if they lost water as one area on some day of its run. If a zone's last 3 losses (the rule's days) all still count, and no area got any of them, the zones of those days share one too.
 - Runs of days follow ids, so a zone or district whose borders change should get a new id.

@@ -50,13 +50,14 @@ spec fn LossDay.is_loss_within(self, zones: [Id]) -> Bool {
   @area.verdict is :loss and every zone in @area.zones { zones.has(zone) }
 }
 
-// Whether the zone may have leaked on this day: its area lost water, was measured wrongly or
-// couldn't be judged, or it shared a difference with other zones, whose tolerance could hide a
+// Whether the zone may have leaked on this day: its area lost water, was dry, was measured wrongly
+// or couldn't be judged, or it shared a difference with other zones, whose tolerance could hide a
 // leak.
 spec fn BalancedDay.leaves_in_doubt(self, zone: Id) -> Bool {
   any area in @areas {
     area.zones.has(zone)
       and (area.verdict is :loss | :surplus | :unknown
+        or area.is_dry
         or (area.balance.inflow > area.balance.outflow + area.balance.storage_change
           and any other in area.zones { other != zone }))
   }
@@ -245,5 +246,7 @@ fn is_within(area: Area, zones: Set<Id>) -> Bool { area.zones.all(zone => zones.
 // A larger area's tolerance can hide a small zone's leak, so it only clears one if nothing is
 // missing.
 fn clears(area: Area, zones: Set<Id>) -> Bool {
-  area.verdict is :balanced and (is_within(area, zones) or area.balance.unexplained() <= 0)
+  area.verdict is :balanced
+    and not area.is_dry
+    and (is_within(area, zones) or area.balance.unexplained() <= 0)
 }

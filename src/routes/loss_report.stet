@@ -58,7 +58,9 @@ fn unjudged_zones(balanced: [Area]) -> List<Id> {
     )
   }
 
-  balanced.filter(area => area.verdict is :surplus | :unknown).flat_map(area => area.zones)
+  balanced
+    .filter(area => area.verdict is :surplus | :unknown or area.is_dry)
+    .flat_map(area => area.zones)
 }
 
 fn loss_view(
