@@ -36,6 +36,30 @@ spec fn is_borne_out(meter: MeterDay, balanced: [Area]) -> Bool {
   }
 }
 
+// Whether this area lost water, and enough turned up in the other to account for much of that.
+spec fn has_turned_up(loser: Area, neighbor: Area) -> Bool {
+  loser.verdict is :loss
+    and (neighbor.verdict is :surplus
+      or (neighbor.verdict is :balanced
+        and -2 * neighbor.balance.unexplained() >= loser.balance.unexplained()))
+}
+
+// Whether the areas on a meter's two sides give a reason to fail it. A merge can hide a leak, so
+// none is made without one.
+spec fn has_grounds(meter: MeterDay, why: Failure, balanced: [Area]) -> Bool {
+  any upstream in balanced {
+    any downstream in balanced {
+      meter.from.is_among(upstream.zones)
+        and meter.to.is_among(downstream.zones)
+        and if why is :contradicted {
+          has_turned_up(upstream, downstream) or has_turned_up(downstream, upstream)
+        } else {
+          meter.flow is :known(0) and downstream.verdict is :surplus | :unknown
+        }
+    }
+  }
+}
+
 // Returns the survey with those meters marked as failed.
 pub fn apply(take survey: Survey) -> Survey {
   claim only_doubts_meters(old survey, result)
@@ -64,6 +88,8 @@ fn find_suspects(survey: Survey, balanced: [Area]) -> List<(Size, Failure)> {
   claim every suspect in result {
     suspect.0 < survey.meters.size and survey.meters[suspect.0].joins_zones()
   }
+
+  claim every suspect in result { has_grounds(survey.meters[suspect.0], suspect.1, balanced) }
 
   claim if result.is_empty() {
     every meter in survey.meters { is_borne_out(meter, balanced) }

@@ -190,6 +190,39 @@ test "while no meter miscounts, only an idle one into an unknown area is doubted
   }
 }
 
+// Zone 0 takes in 1,000 liters and leaks more than its tolerance. Its neighbors are large, and
+// their tanks' gauges may read a little high.
+type Leak = u16 where 112 <= it <= 200
+type Spare = Int where 0 <= it <= 100
+data Neighbor { spare: Spare, is_upstream: Bool }
+
+test "a leak stays on its zone unless a neighbor has half of it to spare" (
+  leak: Leak,
+  neighbors: [Neighbor; 2],
+) {
+  var movements = List<Movement>()
+  for at, neighbor in neighbors {
+    zone = ZoneNumber(at + 1)
+    (from, to) = if neighbor.is_upstream { (zone, ZoneNumber(0)) } else { (ZoneNumber(0), zone) }
+    movements.push(Movement { from, to, liters: 500, carrier: :working_meter })
+    movements.push(Movement { from: none, to: zone, liters: 60_000, carrier: :truck })
+    if not neighbor.is_upstream {
+      movements.push(Movement { from: none, to: 0, liters: 500, carrier: :truck })
+    }
+  }
+
+  camp = Camp { movements, failed_tanks: [], percent: 10, liters: 0 }
+  var survey = camp.survey([leak, 0, 0, 0, 0], [])
+  for at, neighbor in neighbors {
+    storage = survey.tanks[at + 1].storage.value() else panic("the tank failed")
+    survey.tanks[at + 1].storage =
+      :known(Storage { ..storage, closing: storage.closing + neighbor.spare })
+  }
+
+  expect summary(apply(survey)).starts_with("0 loss {leak}, ")
+    == neighbors.all(neighbor => 2 * neighbor.spare < leak)
+}
+
 // Zone 0 gives out more than it had, and feeds the others, through valves that may be closed.
 type Feeds = List<(ZoneNumber, u8?)> where it.size <= 4
 
