@@ -134,9 +134,13 @@ fn doubt(liters: Int, upstream: Area, downstream: Area, rule: LossRule) -> Failu
 }
 
 // Whether one area's loss may just be water that turned up in its neighbor. A large neighbor can
-// take that in without showing a surplus, so it also counts if the two differences cancel.
+// take that in without showing a surplus, so it also counts if the two differences cancel. A loss
+// that's just over the tolerance would cancel against next to nothing, so half of it has to turn
+// up.
 fn offsets(loser: Area, neighbor: Area, rule: LossRule) -> Bool {
-  together = loser.balance.unexplained() + neighbor.balance.unexplained()
-  cancel = neighbor.verdict is :balanced and together.abs() <= areas.tolerance(loser.balance, rule)
+  (lost, spare) = (loser.balance.unexplained(), -neighbor.balance.unexplained())
+  cancel = neighbor.verdict is :balanced
+    and (lost - spare).abs() <= areas.tolerance(loser.balance, rule)
+    and 2 * spare >= lost
   loser.verdict is :loss and (neighbor.verdict is :surplus or cancel)
 }
