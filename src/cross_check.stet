@@ -2,6 +2,7 @@
 // wrong. Believing one would put a loss on one side, and the same water as a surplus on the other.
 import ./alignment { Failure }
 import ./areas { Area }
+import ./ledger
 import ./network { Id, LossRule }
 import ./survey { MeterDay, Survey }
 
@@ -16,6 +17,23 @@ spec fn only_doubts_meters(before: Survey, after: Survey) -> Bool {
       (meter.id, meter.from, meter.to) == (was.id, was.from, was.to)
         and (meter.flow == was.flow or (meter.flow is :failed(_) and was.joins_zones()))
     }
+}
+
+spec fn has_idle_inlet(area: Area, meters: [MeterDay]) -> Bool {
+  any meter in meters {
+    meter.flow is :known(0)
+      and meter.joins_zones()
+      and ledger.enters(meter.from, meter.to, area.zones)
+  }
+}
+
+// Whether one area can't have sent most of the other's surplus through a meter that counted
+// nothing.
+spec fn rules_out_flow(upstream: Area, downstream: Area, meters: [MeterDay]) -> Bool {
+  downstream.verdict is :surplus
+    and upstream.verdict is :balanced
+    and 2 * upstream.balance.unexplained() < -downstream.balance.unexplained()
+    and not has_idle_inlet(upstream, meters)
 }
 
 // False for a working meter between a loss and a surplus, and for an idle one into an area that has
@@ -46,7 +64,7 @@ spec fn has_turned_up(loser: Area, neighbor: Area) -> Bool {
 
 // Whether the areas on a meter's two sides give a reason to fail it. A merge can hide a leak, so
 // none is made without one.
-spec fn has_grounds(meter: MeterDay, why: Failure, balanced: [Area]) -> Bool {
+spec fn has_grounds(meter: MeterDay, why: Failure, meters: [MeterDay], balanced: [Area]) -> Bool {
   any upstream in balanced {
     any downstream in balanced {
       meter.from.is_among(upstream.zones)
@@ -54,7 +72,9 @@ spec fn has_grounds(meter: MeterDay, why: Failure, balanced: [Area]) -> Bool {
         and if why is :contradicted {
           has_turned_up(upstream, downstream) or has_turned_up(downstream, upstream)
         } else {
-          meter.flow is :known(0) and downstream.verdict is :surplus | :unknown
+          meter.flow is :known(0)
+            and downstream.verdict is :surplus | :unknown
+            and not rules_out_flow(upstream, downstream, meters)
         }
     }
   }
@@ -89,7 +109,9 @@ fn find_suspects(survey: Survey, balanced: [Area]) -> List<(Size, Failure)> {
     suspect.0 < survey.meters.size and survey.meters[suspect.0].joins_zones()
   }
 
-  claim every suspect in result { has_grounds(survey.meters[suspect.0], suspect.1, balanced) }
+  claim every suspect in result {
+    has_grounds(survey.meters[suspect.0], suspect.1, survey.meters, balanced)
+  }
 
   claim if result.is_empty() {
     every meter in survey.meters { is_borne_out(meter, balanced) }

@@ -248,6 +248,38 @@ test "nothing that fails beyond a zone's working meters hides its surplus" (
   expect summary(apply(survey)).starts_with("0 surplus -9000, ")
 }
 
+test "a closed valve from a zone that's missing nothing changes no area that can be judged" (
+  camp: Camp,
+  leaks: [u16; 5],
+  miscounts: Miscounts,
+  overcounts: [u16; 5],
+  beyond: ZoneNumber,
+) {
+  var survey = camp.survey(leaks, miscounts)
+  for zone, liters in overcounts {
+    survey.meters.push(MeterDay {
+      id: "taps",
+      from: :zone("{zone}"),
+      to: :district("district-1"),
+      flow: :known(liters),
+    })
+  }
+
+  without = apply(survey)
+  if areas.balance(without).any(area => holds(area, beyond) and area.verdict is :unknown) { return }
+
+  survey.network.zones.push("sound")
+  for (from, to, liters) in [
+    (Place.source("well"), Place.zone("sound"), 400_000),
+    (Place.zone("sound"), Place.district("district-2"), 400_000),
+    (Place.zone("sound"), Place.zone("{beyond}"), 0),
+  ] {
+    survey.meters.push(MeterDay { id: "meter", from, to, flow: :known(liters) })
+  }
+
+  expect summary(apply(survey)) == "{summary(without)}, sound balanced 0"
+}
+
 // These are the limits that README.md gives. The far side is unknown, leaks as much, passes the
 // error on, or shares it within the tolerance. Each time, a leak in zone 0 fits the readings too.
 test "a miscount that the zone beyond doesn't show is taken for a leak" {
