@@ -42,7 +42,8 @@ The rest:
 - On a fault's own days, the sensor is `reported_faulty` even if it's also silent or wrong in another way.
 - Faults are listed as they were entered, without the days next to them that they reach. Withdrawing one restores all those days.
 - A total that falls, as at a reset or a rollover, or rises too fast, fails the meter on each day that uses either of the two readings, however far apart they are.
-- A meter between zones is `possibly_stuck` if it counted nothing and the area beyond it has a surplus, or is unknown while the area before it has no surplus. It's `contradicted` if one side has a loss, and the other has a surplus or cancels the loss. A `balanced` area cancels a loss if it has at least half of it to spare, and their two differences together are within the tolerance of the area with the loss.
+- A meter between zones is `possibly_stuck` if it counted nothing and the area beyond it has a surplus, or is unknown while the area before it has no surplus. But one into a surplus is believed, as a closed valve, if the area before it is `balanced`, is missing less than half of that surplus, and has no meter into it from another area that counted nothing. A source isn't an area.
+- A meter between zones is `contradicted` if one side has a loss, and the other has a surplus or cancels the loss. A `balanced` area cancels a loss if it has at least half of it to spare, and their two differences together are within the tolerance of the area with the loss.
 - A pipe with no meter is described as a meter that never posts.
 - An area's water, for the loss rule, is its inflow plus any fall in its storage.
 - A day's loss stops counting once each of its zones has had a sound day since, on which its area was balanced and not dry. If that area had zones from outside the persistent loss, it has to have nothing missing at all.

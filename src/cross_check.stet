@@ -37,8 +37,8 @@ spec fn rules_out_flow(upstream: Area, downstream: Area, meters: [MeterDay]) -> 
 }
 
 // False for a working meter between a loss and a surplus, and for an idle one into an area that has
-// a surplus, or into an unknown one from an area that has no surplus.
-spec fn is_borne_out(meter: MeterDay, balanced: [Area]) -> Bool {
+// a surplus which it may have carried, or into an unknown one from an area that has no surplus.
+spec fn is_borne_out(meter: MeterDay, meters: [MeterDay], balanced: [Area]) -> Bool {
   every up, upstream in balanced {
     every down, downstream in balanced {
       if up != down
@@ -48,6 +48,7 @@ spec fn is_borne_out(meter: MeterDay, balanced: [Area]) -> Bool {
         (upstream.verdict, downstream.verdict) is not (:loss, :surplus) | (:surplus, :loss)
           and (liters > 0
             or downstream.verdict is :balanced | :loss
+            or rules_out_flow(upstream, downstream, meters)
             or (upstream.verdict, downstream.verdict) is (:surplus, :unknown))
       }
     }
@@ -86,7 +87,7 @@ pub fn apply(take survey: Survey) -> Survey {
 
   // No loss is left to rest on a meter that the area on its other side speaks against.
   claim if areas.balance(result) returns balanced {
-    every meter in result.meters { is_borne_out(meter, balanced) }
+    every meter in result.meters { is_borne_out(meter, result.meters, balanced) }
   }
 
   // Each merge can show up another meter, as when two in a row are stuck.
@@ -114,21 +115,44 @@ fn find_suspects(survey: Survey, balanced: [Area]) -> List<(Size, Failure)> {
   }
 
   claim if result.is_empty() {
-    every meter in survey.meters { is_borne_out(meter, balanced) }
+    every meter in survey.meters { is_borne_out(meter, survey.meters, balanced) }
   }
 
   positions = areas.positions_by_zone(balanced)
+  idly_fed = areas_with_idle_inlets(survey.meters, positions)
+  prove every at, area in balanced {
+    every meter in survey.meters {
+      (idle_inlet_of(meter, positions) == some(at))
+        == (meter.flow is :known(0)
+          and meter.joins_zones()
+          and ledger.enters(meter.from, meter.to, area.zones))
+    }
+  }
+
+  prove every at, area in balanced { idly_fed.has(at) == has_idle_inlet(area, survey.meters) }
 
   var suspects = List<(Size, Failure)>()
   for position, meter in survey.meters {
     invariant if suspects.is_empty() {
-      every done in survey.meters[..position] { is_borne_out(done, balanced) }
+      every done in survey.meters[..position] { is_borne_out(done, survey.meters, balanced) }
+    }
+
+    invariant every suspect in suspects {
+      suspect.0 < position
+        and has_grounds(survey.meters[suspect.0], suspect.1, survey.meters, balanced)
     }
 
     (:known(liters), :zone(from), :zone(to)) = (meter.flow, meter.from, meter.to) else continue
     upstream = positions.get(from) else panic("every zone is in an area")
     downstream = positions.get(to) else panic("every zone is in an area")
     if upstream == downstream { continue }
+
+    // If a meter into the area before it is stuck too, water can pass through there unseen.
+    if liters == 0
+        and surplus_came_another_way(balanced[upstream], balanced[downstream])
+        and not idly_fed.has(upstream) {
+      continue
+    }
 
     if doubt(liters, balanced[upstream], balanced[downstream], survey.network.loss_rule)
         is some(why) {
@@ -139,8 +163,29 @@ fn find_suspects(survey: Survey, balanced: [Area]) -> List<(Size, Failure)> {
   suspects
 }
 
+// Returns the position of each area that has a meter into it, from another, that counted nothing.
+fn areas_with_idle_inlets(meters: [MeterDay], positions: Map<Id, Size>) -> Set<Size> {
+  claim every area: Size {
+    result.has(area) == meters.any(meter => idle_inlet_of(meter, positions) == some(area))
+  }
+
+  Set.of(meters.filter_map(meter => idle_inlet_of(meter, positions)))
+}
+
+fn idle_inlet_of(meter: MeterDay, positions: Map<Id, Size>) -> Size? {
+  (:known(0), :zone(from), :zone(to)) = (meter.flow, meter.from, meter.to) else return none
+  if positions.get(from) == positions.get(to) { none } else { positions.get(to) }
+}
+
+// Water that passed an idle meter uncounted would be missing from the area before it.
+fn surplus_came_another_way(upstream: Area, downstream: Area) -> Bool {
+  upstream.verdict is :balanced
+    and downstream.verdict is :surplus
+    and 2 * upstream.balance.unexplained() < -downstream.balance.unexplained()
+}
+
 fn doubt(liters: Int, upstream: Area, downstream: Area, rule: LossRule) -> Failure? {
-  // A stuck meter reads as a closed valve does. Only the balance beyond it can tell them apart.
+  // A stuck meter reads as a closed valve does. Only the balances around it can tell them apart.
   if liters == 0 and downstream.verdict is :surplus { return :possibly_stuck }
 
   // Water that left uncounted can't explain a surplus, and merging would hide that surplus.

@@ -248,7 +248,7 @@ test "nothing that fails beyond a zone's working meters hides its surplus" (
   expect summary(apply(survey)).starts_with("0 surplus -9000, ")
 }
 
-test "a closed valve from a zone that's missing nothing changes no area that can be judged" (
+test "a closed valve from a zone that's missing nothing is believed, if its far side is judged" (
   camp: Camp,
   leaks: [u16; 5],
   miscounts: Miscounts,
@@ -265,9 +265,7 @@ test "a closed valve from a zone that's missing nothing changes no area that can
     })
   }
 
-  without = apply(survey)
-  if areas.balance(without).any(area => holds(area, beyond) and area.verdict is :unknown) { return }
-
+  without = summary(apply(survey))
   survey.network.zones.push("sound")
   for (from, to, liters) in [
     (Place.source("well"), Place.zone("sound"), 400_000),
@@ -277,7 +275,19 @@ test "a closed valve from a zone that's missing nothing changes no area that can
     survey.meters.push(MeterDay { id: "meter", from, to, flow: :known(liters) })
   }
 
-  expect summary(apply(survey)) == "{summary(without)}, sound balanced 0"
+  doubted = apply(survey)
+  fed = areas.balance(doubted).first_where(area => holds(area, beyond)) else panic("no area")
+  if fed.verdict is :unknown { return }
+
+  found = summary(doubted)
+  expect found.ends_with(", sound balanced 0")
+
+  // Nor does it change the other areas, unless it's now the first of two idle meters in a row.
+  is_followed = survey.meters.any(meter => {
+    (meter.flow, meter.from, meter.to) is (:known(0), :zone(from), :zone(_)) and fed.zones.has(from)
+  })
+
+  if not is_followed { expect found == "{without}, sound balanced 0" }
 }
 
 // These are the limits that README.md gives. The far side is unknown, leaks as much, passes the
