@@ -212,3 +212,84 @@ test "a wild total isn't taken for flow because a long silence lies next to it" 
   // After a week's silence, it posts 0 as day 2 starts, and then its true total.
   expect failures([(-20, 29_000), (8, 0), (12, 30_000)], faulty_day: 7).0 == :ran_backward
 }
+
+// The tests below give `taps` a pause, which makes it a coarse dial.
+fn camp_with_dial(readings: [Reading], limit: Liters) -> State {
+  var state = camp_with([], [])
+  _ = state.networks.update(day_numbered(0), camp => {
+    camp.meters[2].max_liters_per_hour = limit
+    camp.meters[2].max_pause_minutes = 30
+  })
+
+  put_readings(edit state, :meter, "taps", readings)
+  state
+}
+
+// Mostly a few minutes, so that a day has many readings and its steepest rise isn't its largest.
+fn draw_gap(edit rng: random.Rng) -> Int { [1, 1, 2, 7, 30, 120][rng.below(6)] }
+
+type DialStep = Int where 1 <= it <= 1_000
+
+test "a sound dial is never too fast while its flow is within its limit" (
+  seed: u64,
+  step: DialStep,
+  limit: u16,
+  is_ever_slower: Bool,
+) {
+  // What flowed is in sixtieths of a liter.
+  var rng = random.new(seed), pairs = List<(Int, Int)>(), minutes = -300, flowed = rng.below(60_000)
+  while minutes < 3 * 1_440 + 300 {
+    gap = draw_gap(edit rng)
+    minutes += gap
+    flowed += gap
+      * if is_ever_slower and rng.below(4) == 0 { rng.below(Int(limit) + 1) } else { Int(limit) }
+    pairs.push((minutes, flowed / 60 / step * step))
+  }
+
+  state = camp_with_dial(readings_of(pairs), limit)
+  for day in 0..3 { expect measured_on(state, day).0.flow is :known(_) }
+}
+
+// A plain version of a coarse dial's day, at a limit of 1,400 liters an hour. Takes each reading's
+// minute and total, with none missing around either midnight.
+fn plain_dial_day(pairs: [(Int, Int)], day: Int) -> Measured<Liters> {
+  (start, end) = (day * 1_440, (day + 1) * 1_440)
+  first = pairs.find_last_where(pair => pair.0 <= start) else panic("no reading")
+  last = pairs.find_where(pair => pair.0 >= end) else panic("no reading")
+  for next in first..=last + 1 {
+    (minutes, rise) = (pairs[next].0 - pairs[next - 1].0, pairs[next].1 - pairs[next - 1].1)
+    if rise < 0 { return :failed(:ran_backward) }
+    if (rise - 1_000) * 60 > 1_400 * minutes { return :failed(:too_fast) }
+  }
+
+  totals = [(start, first), (end, last - 1)].map(((midnight, at)) => {
+    (before, after) = (pairs[at], pairs[at + 1])
+    before.1 + (after.1 - before.1) * (midnight - before.0) / (after.0 - before.0)
+  })
+
+  liters = totals[1] - totals[0]
+  if liters > 24 * 1_400 + 1_000 { :failed(:too_fast) } else { :known(liters) }
+}
+
+// The dial steps in bursts, and about as often in a day as its limit allows. One rise in 50 is
+// within a liter or two of being too fast, and one in 200 falls.
+test "a coarse dial is judged by each of its rises, and by its whole day" (seed: u64) {
+  var rng = random.new(seed), pairs = List<(Int, Int)>(), minutes = -600, value = 1_000
+  while minutes < day_count * 1_440 + 600 {
+    gap = draw_gap(edit rng)
+    minutes += gap
+    value += match rng.below(200) {
+      0 => -1
+      1..=4 => 1_000 + gap * 1_400 / 60 - 1 + rng.below(3)
+      5..=120 => 1_000
+      else => 0
+    }
+
+    pairs.push((minutes, value))
+  }
+
+  state = camp_with_dial(readings_of(pairs), 1_400)
+  for day in 0..day_count {
+    expect measured_on(state, day).0.flow == plain_dial_day(pairs, day)
+  }
+}
