@@ -15,6 +15,10 @@ pub type Failure =
   | possibly_stuck
   | contradicted
 
+// The most by which a coarse dial's total may lag behind what has flowed. If this changes, the
+// saved leaps have to be remade.
+const max_dial_step = 1_000
+
 // A tank's contents as the day starts and ends.
 pub data Storage { opening: Liters, closing: Liters }
 
@@ -120,7 +124,22 @@ pub fn outline(readings: [Reading]) -> List<Reading> {
   Set.of(ends.flat_map(end => [end - 1, end])).keys().sorted().map(at => readings[at])
 }
 
-data Step { liters: i128, micros: i128 }
+// A leap is a rise with a dial's step taken off. Returns the steepest before the day's first fall,
+// which is over a limit just when any of them is. It needn't be the outline's steepest rise.
+pub fn steepest_leap(readings: [Reading]) -> Step {
+  var steepest = Step { liters: 0, micros: 1 }
+  for next in 1..readings.size {
+    rise = step_into(readings, next)
+    if rise.liters < 0 { break }
+
+    leap = Step { ..rise, liters: rise.liters - max_dial_step }
+    if is_steeper(leap, steepest) { steepest = leap }
+  }
+
+  steepest
+}
+
+pub data Step { liters: Int, micros: Int }
 
 fn step_into(readings: [Reading], at: Int) -> Step {
   (before, after) = (readings[at - 1], readings[at])
@@ -128,7 +147,7 @@ fn step_into(readings: [Reading], at: Int) -> Step {
 }
 
 fn is_steeper(step: Step, other: Step) -> Bool {
-  step.liters * other.micros > other.liters * step.micros
+  i128(step.liters) * other.micros > i128(other.liters) * step.micros
 }
 
 pub fn storage(tank: Tank, levels: [Reading], day: time.Date) -> Storage {

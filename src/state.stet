@@ -4,7 +4,7 @@ import time
 import server/rules
 import server/saved_state { Tx }
 import server/store
-import ./alignment
+import ./alignment { Step }
 import ./calendar
 import ./delivery { Delivery, Trip }
 import ./network { Id, Network, Place, SensorKind }
@@ -71,6 +71,10 @@ pub type State {
   // The few of each of those rows' readings that a day's balance needs.
   outlines: store.Table<(Text, Id, time.Date), List<Reading>, store.OnDisk> = store.Table(),
 
+  // What a coarse dial needs beside its outline. Every row has one, since a later network may say
+  // that its meter was coarse.
+  leaps: store.Table<(Text, Id, time.Date), Step, store.OnDisk> = store.Table(),
+
   // By the sensor's id and the fault's first day.
   pub faults: store.Table<(Id, time.Date), Fault> = store.Table(),
 
@@ -124,6 +128,12 @@ pub fn State.outline(self, kind: SensorKind, id: Id, day: time.Date) -> List<Rea
   @outlines.get((kind.name, id, day)) else alignment.outline(@series(kind, id, day).readings)
 }
 
+// The same goes for its leap.
+pub fn State.steepest_leap(self, meter: Id, day: time.Date) -> Step {
+  @leaps.get((SensorKind.meter.name, meter, day))
+    else alignment.steepest_leap(@series(:meter, meter, day).readings)
+}
+
 // Returns a sensor's last reading from any earlier day. A day's row is empty if its readings were
 // all removed.
 pub fn State.reading_before(self, kind: SensorKind, id: Id, day: time.Date) -> Reading? {
@@ -144,14 +154,20 @@ pub fn State.reading_after(self, kind: SensorKind, id: Id, day: time.Date) -> Re
 }
 
 pub fn State.put_series(edit self, kind: SensorKind, id: Id, day: time.Date, take series: Series) {
-  @outlines.put((kind.name, id, day), alignment.outline(series.readings))
+  @put_outline((kind.name, id, day), series)
   @readings.put((kind.name, id, day), series)
+}
+
+fn State.put_outline(edit self, key: (Text, Id, time.Date), series: Series) {
+  @outlines.put(key, alignment.outline(series.readings))
+  @leaps.put(key, alignment.steepest_leap(series.readings))
 }
 
 // Outlines the days that an earlier build saved, a few in each change.
 pub fn add_missing_outlines() {
   parts = store.read_state(database.state(), state => {
-    if state.outlines.size() < state.readings.size() { state.readings.split(:all, 100) } else { [] }
+    outlined = min(state.outlines.size(), state.leaps.size())
+    if outlined < state.readings.size() { state.readings.split(:all, 100) } else { [] }
   })
 
   for days in parts {
@@ -162,7 +178,7 @@ pub fn add_missing_outlines() {
 fn State.save_outlines(edit self, days: store.Range<(Text, Id, time.Date)>) {
   for key in @readings.keys_in(days) {
     series = @readings.get(key) else panic("a key that was just listed has a row")
-    @outlines.put(key, alignment.outline(series.readings))
+    @put_outline(key, series)
   }
 }
 
@@ -173,7 +189,7 @@ pub State is saved_state.Stored {
   }
 
   fn rules(before: State, after: State, edit tx: Tx) {
-    State { networks, readings, outlines, deliveries, faults: _, keys: _ } = after
+    State { networks, readings, outlines, leaps, deliveries, faults: _, keys: _ } = after
 
     are_sound = networks.all_changes(before.networks, (_, _, saved) => saved?.flaw() is none)
     tx.guard_rule("a saved network has no flaw", are_sound)
@@ -187,6 +203,7 @@ pub State is saved_state.Stored {
 
     are_outlined = readings.all_changes(before.readings, (key, _, saved) => {
       outlines.get(key) == saved.map(series => alignment.outline(series.readings))
+        and leaps.get(key) == saved.map(series => alignment.steepest_leap(series.readings))
     })
 
     tx.guard_rule("a day's outline changes with its readings", are_outlined)

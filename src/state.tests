@@ -1,6 +1,6 @@
 // Each test breaks a rule on purpose, so that it's noticed if the rule is weakened.
 import ./delivery { Trip }
-import ./fixtures { date, moment, small_camp }
+import ./fixtures { date, moment, put_readings, readings_of, small_camp }
 import ./series { Reading }
 
 fn allows(before: State, change: fn(edit State)) -> Bool {
@@ -59,6 +59,39 @@ test "a day that was saved with no outline gives the same one, and can be given 
 
   state.save_outlines(:all)
   expect state.outlines.all().values() == [saved]
+}
+
+// Its steepest rise is the first, and its steepest leap the second.
+fn with_leap() -> State {
+  var state = State {}
+  put_readings(edit state, :meter, "bore", readings_of([
+    (0, 0),
+    (1, 1_000),
+    (11, 2_500),
+    (12, 0),
+    (13, 9_000),
+  ]))
+  state
+}
+
+test "a day's leap changes with its readings" {
+  key: (Text, Id, time.Date) = ("meter", "bore", date("2027-02-10"))
+  expect not allows(with_leap(), state => {
+    state.readings.put(key, Series())
+    state.outlines.put(key, [])
+  })
+}
+
+test "a day that was saved with an outline but no leap gives the same one, and can be given it" {
+  var state = with_leap()
+  leap = Step { liters: 500, micros: 10m.micros() }
+  expect state.leaps.all().values() == [leap]
+
+  state.leaps.remove(("meter", "bore", date("2027-02-10")))
+  expect state.steepest_leap("bore", date("2027-02-10")) == leap
+
+  state.save_outlines(:all)
+  expect state.leaps.all().values() == [leap]
 }
 
 test "a delivery changes only by being voided" {
