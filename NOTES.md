@@ -21,6 +21,7 @@
 15. The loads shown for a district always carry its `needed_liters`, with less than one load to spare.
 16. The size of the truck changes nothing but the counts of loads.
 17. A day on which an area had too little water to show a loss never ends a run of losses.
+18. A sound dial with steps of up to 1,000 liters and a `max_pause_minutes` is never `too_fast` while its flow is within its limit.
 
 ## Other rules
 The owner has decided these:
@@ -41,7 +42,8 @@ The rest:
 - A reading at midnight is taken on the day that it starts. If that day is reported faulty, the reading still gives that midnight's value, but no other midnight is interpolated from it.
 - On a fault's own days, the sensor is `reported_faulty` even if it's also silent or wrong in another way.
 - Faults are listed as they were entered, without the days next to them that they reach. Withdrawing one restores all those days.
-- A total that falls, as at a reset or a rollover, or rises too fast, fails the meter on each day that uses either of the two readings, however far apart they are.
+- A total that falls, as at a reset or a rollover, or rises too fast, fails the meter on each day that uses either of the two readings, however far apart they are. If both happen, the earlier is its failure.
+- A coarse dial that counts too much over a whole day is `too_fast` on that day alone, and only if it's neither `silent` nor `ran_backward`.
 - A meter between zones is `possibly_stuck` if it counted nothing and the area beyond it has a surplus, or is unknown while the area before it has no surplus. But one into a surplus is believed, as a closed valve, if the area before it is `balanced`, is missing less than half of that surplus, and has no meter into it from another area that counted nothing. A source isn't an area.
 - A meter between zones is `contradicted` if one side has a loss, and the other has a surplus or cancels the loss. A `balanced` area cancels a loss if it has at least half of it to spare, and their two differences together are within the tolerance of the area with the loss.
 - A pipe with no meter is described as a meter that never posts.

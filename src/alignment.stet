@@ -76,37 +76,57 @@ pub fn interpolated_from(
 }
 
 // A running total loses nothing in a gap, so only the readings around each midnight are needed.
-pub fn metered_liters(meter: Meter, readings: [Reading], day: time.Date) -> Liters {
+// If a coarse dial's are an outline, pass the day's steepest leap, which stands for its own rises.
+pub fn metered_liters(
+  meter: Meter,
+  readings: [Reading],
+  day: time.Date,
+  own_leap: Step? = none,
+) -> Liters {
   // No flow is made up for a meter that was silent around either midnight.
   claim if succeeds {
     is_read_around(readings, calendar.start_of(day), meter.max_gap_minutes)
       and is_read_around(readings, calendar.end_of(day), meter.max_gap_minutes)
   }
 
+  // The allowances for a coarse dial's rises never add up to more than one in a day.
+  claim if succeeds and meter.max_pause_minutes > 0 and meter.max_liters_per_hour is some(limit) {
+    result <= 24 * limit + 1_000
+  }
+
   (start, end) = (calendar.start_of(day), calendar.end_of(day))
   (first, after_start) = bracket(readings, start, meter.max_gap_minutes)
   (before_end, last) = bracket(readings, end, meter.max_gap_minutes)
 
+  allowance = if meter.is_coarse() { max_dial_step } else { 0 }
+
   // Either reading of an impossible step may be the wrong one. So this also tests the step into the
   // first reading that's used, and the step out of the last.
   for next in max(first, 1)..min(last + 2, readings.size) {
-    check_step(meter, readings[next - 1], readings[next])
+    rise = step_into(readings, next)
+    if rise.liters < 0 { fail Failure.ran_backward }
+
+    is_own = start <= readings[next - 1].at and readings[next].at < end
+    check_speed(meter, if is_own and own_leap is some(leap) { leap } else { rise.less(allowance) })
   }
 
   opening = value_at(start, readings[first], readings[after_start])
-  value_at(end, readings[before_end], readings[last]) - opening
+  liters = value_at(end, readings[before_end], readings[last]) - opening
+  if meter.is_coarse() {
+    check_speed(meter, Step { liters, micros: 24h.micros() }.less(allowance))
+  }
+
+  liters
 }
 
-fn check_step(meter: Meter, before: Reading, after: Reading) {
-  if after.value < before.value { fail Failure.ran_backward }
-
+fn check_speed(meter: Meter, step: Step) {
   limit = meter.max_liters_per_hour else return
-  liters = i128(after.value - before.value)
-  if liters * 1h.micros() > i128(limit) * (after.at - before.at).micros() { fail Failure.too_fast }
+  if is_steeper(step, Step { liters: limit, micros: 1h.micros() }) { fail Failure.too_fast }
 }
 
 // Returns at most eight of a day's readings, which align just as all of them do, whatever the
-// sensor's limits are: two at each end, the first fall, and the steepest rise before that.
+// sensor's limits are: two at each end, the first fall, and the steepest rise before that. A coarse
+// dial also needs its leap.
 pub fn outline(readings: [Reading]) -> List<Reading> {
   if readings.size <= 4 { return readings }
 
@@ -132,7 +152,7 @@ pub fn steepest_leap(readings: [Reading]) -> Step {
     rise = step_into(readings, next)
     if rise.liters < 0 { break }
 
-    leap = Step { ..rise, liters: rise.liters - max_dial_step }
+    leap = rise.less(max_dial_step)
     if is_steeper(leap, steepest) { steepest = leap }
   }
 
@@ -140,6 +160,8 @@ pub fn steepest_leap(readings: [Reading]) -> Step {
 }
 
 pub data Step { liters: Int, micros: Int }
+
+fn Step.less(self, liters: Int) -> Step { Step { ..self, liters: @liters - liters } }
 
 fn step_into(readings: [Reading], at: Int) -> Step {
   (before, after) = (readings[at - 1], readings[at])
