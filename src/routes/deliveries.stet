@@ -114,6 +114,7 @@ data OnDay is http.Query { date: Day }
 data Deliveries is Json { deliveries: List<DeliveryView> }
 
 fn list(_: Reader, request: Request, wanted: OnDay) -> Deliveries {
+  refusals.check_names(request, wanted)
   rows = database.read(request, state => state.deliveries_on(wanted.date))
   Deliveries { deliveries: rows.map(((ticket, delivery)) => view(ticket, delivery)) }
 }

@@ -65,6 +65,7 @@ spec fn DistrictView.has_right_loads(self, truck_liters: Int) -> Bool {
 type Hours = Decimal(2)
 
 fn show_districts(_: Reader, request: Request, wanted: DistrictQuery) -> DistrictReport {
+  refusals.check_names(request, wanted)
   day = report_day(wanted.date)
   database.read(request, state => district_report(state, day, wanted.truck_liters))
 }

@@ -17,6 +17,7 @@ data LossView {
 }
 
 fn show_losses(_: Reader, request: Request, period: Period) -> LossReport {
+  refusals.check_names(request, period)
   day = report_day(period.date)
   database.read(request, state => loss_report(state, day, period.days))
 }

@@ -22,6 +22,7 @@ data CampTotal {
 }
 
 fn show_period(_: Reader, request: Request, wanted: Between) -> PeriodReport {
+  refusals.check_names(request, wanted)
   Between { from, to, percent } = wanted
   if to >= calendar.day_of(Clock.now()) {
     fail refusals.invalid("to", "must be a day that has ended")

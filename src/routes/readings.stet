@@ -93,11 +93,13 @@ fn add_all(edit state: State, kind: SensorKind, id: Id, readings: [Reading]) -> 
 }
 
 fn list_totals(_: Reader, request: Request, id: Id, wanted: OnDay) -> Totals {
+  refusals.check_names(request, wanted)
   series = list(request, :meter, id, wanted.date)
   Totals { readings: series.readings.map(each => Total { at: each.at, total_liters: each.value }) }
 }
 
 fn list_levels(_: Reader, request: Request, id: Id, wanted: OnDay) -> Levels {
+  refusals.check_names(request, wanted)
   series = list(request, :tank, id, wanted.date)
   Levels { readings: series.readings.map(each => Level { at: each.at, level_mm: each.value }) }
 }

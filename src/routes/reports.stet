@@ -103,6 +103,7 @@ data MeterView { id: Id, liters: Liters?, failure: Failure? }
 data TankView { id: Id, opening_liters: Liters?, closing_liters: Liters?, failure: Failure? }
 
 fn show_balance(_: Reader, request: Request, wanted: OnDay) -> BalanceReport {
+  refusals.check_names(request, wanted)
   day = report_day(wanted.date)
   database.read(request, state => balance_report(day, required_survey(state, day)))
 }
