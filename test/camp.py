@@ -69,7 +69,8 @@ def network(zones):
         described["districts"].append({"id": district, "population": 4000 if zone == zones - 1 else 2000})
         described["meters"].append({"id": f"inlet-{zone}", "from": parent, "to": name})
         described["meters"] += [
-            {"id": f"tap-{zone}-{tap}", "from": name, "to": district, "max_pause_minutes": 40 * tap}
+            {"id": f"tap-{zone}-{tap}", "from": name, "to": district, "max_pause_minutes": 40 * tap,
+             "max_liters_per_hour": 3_000}
             for tap in range(TAPS)
         ]
         described["tanks"] += [{"id": tank, "zone": name, "calibration": calibration} for tank in tanks_of(zone)]
