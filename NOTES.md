@@ -1,7 +1,7 @@
 # Notes
 
 ## Open questions
-- **What should be ordered for a district whose standing is `unknown`?** Taking its counted liters from its target would order water for a meter that's only silent, against rule 4, or show a need of 0 on the strength of doubtful liters, against rules 5 and 8. So for now it has no `needed_liters` or `needed_loads`. The camp's `needed_loads` is the sum of the others', and `districts_unknown` says how many that leaves out. The owner may want the most that such a district could need shown too.
+None.
 
 ## Rules that must always hold
 1. In every zone, inflow equals outflow plus storage change plus unexplained difference, in whole liters. Zones that are merged share one such balance.
@@ -33,6 +33,7 @@ The owner has decided these:
 - A district's meter that comes straight from a source is believed, though no zone's balance checks it, and its `max_liters_per_hour` is optional.
 - A loss is shown even if a neighboring area is `unknown`, or is balanced with even more water to spare, since a real leak gives the same readings as a wrong meter between them. The loss names that meter as unchecked.
 - A district's need is that of the reported day alone, and nothing is carried over. Its loads are rounded up before the camp's are summed, since a truck empties at one district, and one district's spare water doesn't help another.
+- An `unknown` district stays out of the camp's order, and is counted in `districts_unknown`. No upper figure is given for what it might need.
 - A day begins at midnight in UTC+3, which Jordan has kept all year since 2022.
 - Engineers may do everything, and issue the keys. Coordinators read, drivers post deliveries, and a sensor posts its own readings.
 
