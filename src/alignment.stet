@@ -76,7 +76,8 @@ pub fn interpolated_from(
 }
 
 // A running total loses nothing in a gap, so only the readings around each midnight are needed.
-// If a coarse dial's are an outline, pass the day's steepest leap, which stands for its own rises.
+// The rises that an outline leaves out add up, and could pass a coarse dial's allowance. So with a
+// coarse dial's outline, pass the day's steepest leap, which stands for every rise within the day.
 pub fn metered_liters(
   meter: Meter,
   readings: [Reading],
