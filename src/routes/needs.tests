@@ -88,7 +88,8 @@ test "loads are rounded up, and a truck holds 1 to 100,000 liters" {
       expect reply.status() == 400 and reply.text_at("field") == "truck_liters"
     }
 
-    expect engineer().get("/balance?truck_liters=big").status() == 200
+    stray = engineer().get("/balance?truck_liters=big")
+    expect stray.status() == 400 and stray.text_at("field") == "truck_liters"
   })
 }
 
