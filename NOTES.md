@@ -4,38 +4,28 @@
 None.
 
 ## Rules that must always hold
-1. In every zone, inflow equals outflow plus storage change plus unexplained difference, in whole liters. Zones that are merged share one such balance.
+1. In every zone, inflow equals outflow plus storage change plus unexplained difference, in whole liters. Zones that are merged share one such balance, and so do the days of a period's row.
 2. Water trucked between zones is never counted as new supply.
-3. A loss is never pinned on an area smaller than the working meters can distinguish. README.md says which wrong meters pass for working ones.
-4. A missing meter or tank reading is never taken for zero: it can't make a zone look leaky or a district look short.
-5. A district that got too little is never shown as having had enough. README.md says which overcounts the readings can't show.
+3. A loss is never pinned on an area smaller than the working meters can distinguish, and always names each meter that's unchecked. README.md says which wrong meters pass for working ones.
+4. A missing meter or tank reading is never taken for zero: it can't make a zone look leaky or a district look short, in a day or in a period. README.md says how a value that's interpolated across midnight still can.
+5. A district that got too little is never shown as having had enough, and liters that an area's surplus puts in doubt never count toward its target. README.md says which overcounts the readings can't show.
 6. A reading or a delivery that was accepted isn't lost, and one that's sent twice counts once.
 7. Nobody reads or changes more than their key allows.
-8. A district is never shown as having had enough on the strength of liters that its area's surplus puts in doubt.
-9. No day's flow or storage is interpolated from a reading taken on a day for which that sensor is reported faulty.
-10. A day with a surplus never ends a run of losses, and its zones are never shown as checked.
-11. A loss always names each meter that's unchecked, as README.md describes that.
-12. In a period's report, each zone's day is in exactly one row, and each row's inflow equals outflow plus storage change plus unexplained difference.
-13. In a period's report, an unmeasured day never makes a row look leaky or a district look short, and a good day never reduces a shortfall.
-14. If nothing leaks, one wrong meter between zones never makes a period's row a `loss`.
-15. The loads shown for a district always carry its `needed_liters`, with less than one load to spare.
-16. The size of the truck changes nothing but the counts of loads.
-17. A day on which an area had too little water to show a loss never ends a run of losses.
-18. A sound dial with steps of up to 1,000 liters and a `max_pause_minutes` is never `too_fast` while its flow is within its limit.
+8. No day's flow or storage is interpolated from a reading taken on a day for which that sensor is reported faulty.
+9. A day on which an area had a surplus, or too little water to show a loss, never ends a run of losses, and `/losses` never shows its zones as checked. README.md says how a merge can hide such a day.
+10. In a period's report, each zone's day is in exactly one row, and a good day never reduces a district's shortfall.
+11. If nothing leaks, one wrong meter between zones never makes a period's row a `loss`.
+12. The loads shown for a district always carry its `needed_liters`, with less than one load to spare. The size of the truck changes nothing else.
+13. A sound coarse dial whose unit is at most 1,000 liters is never `too_fast` while its flow is within its limit.
 
 ## Other rules
 The owner has decided these:
-- A district isn't a zone. A zone is a stretch of pipes and tanks with meters around it. A district is where people live, and what passes its meter, or is trucked to it, has reached them. So a leak beyond a district's meter isn't seen.
-- Each district has its own target. It's 35 liters per person per day unless the engineers give another.
-- A persistent loss is more than 10% of an area's water and more than 500 liters, on 3 days with no sound day between them. Engineers can set all three numbers.
-- A day that's `unknown` doesn't end a run of bad days, and doesn't add to it either. In a run of losses, a `surplus` day or a dry one counts the same way, whether the zone stood alone or was merged. Otherwise a broken meter, or a day with no supply, would clear an alarm.
-- A district's meter is believed when it posts the same total all day, since doubting it would hide a district that was cut off. If it's really stuck, the district seems dry and its zone leaky until an engineer reports the fault. The loss report names such meters.
-- A district's meter that comes straight from a source is believed, though no zone's balance checks it, and its `max_liters_per_hour` is optional.
-- A loss is shown even if a neighboring area is `unknown`, or is balanced with even more water to spare, since a real leak gives the same readings as a wrong meter between them. The loss names that meter as unchecked.
+- A district isn't a zone. What passes its meter, or is trucked to it, has reached its people. So a leak beyond a district's meter isn't seen.
+- A persistent loss is more than 10% of an area's water and more than 500 liters, on 3 days with no sound day between them.
+- A day that's `unknown` neither ends a district's run of days below target nor adds to it. Otherwise a broken meter would clear an alarm.
+- A district's meter is believed when it posts the same total all day, since doubting it would hide a district that was cut off. If it's really stuck, the district seems dry and its zone leaky until an engineer reports the fault.
 - A district's need is that of the reported day alone, and nothing is carried over. Its loads are rounded up before the camp's are summed, since a truck empties at one district, and one district's spare water doesn't help another.
-- An `unknown` district stays out of the camp's order, and is counted in `districts_unknown`. No upper figure is given for what it might need.
 - A day begins at midnight in UTC+3, which Jordan has kept all year since 2022.
-- Engineers may do everything, and issue the keys. Coordinators read, drivers post deliveries, and a sensor posts its own readings.
 
 The rest:
 - Reports cover only days that have ended. A late reading, a fault, a voided delivery or a backdated network changes the reports of past days.
@@ -45,22 +35,21 @@ The rest:
 - Faults are listed as they were entered, without the days next to them that they reach. Withdrawing one restores all those days.
 - A total that falls, as at a reset or a rollover, or rises too fast, fails the meter on each day that uses either of the two readings, however far apart they are. If both happen, the earlier is its failure.
 - A coarse dial that counts too much over a whole day is `too_fast` on that day alone, and only if it's neither `silent` nor `ran_backward`.
-- A meter between zones is `possibly_stuck` if it counted nothing and the area beyond it has a surplus, or is unknown while the area before it has no surplus. But one into a surplus is believed, as a closed valve, if the area before it is `balanced`, is missing less than half of that surplus, and has no meter into it from another area that counted nothing. A source isn't an area.
+- A meter between zones is `possibly_stuck` if it counted nothing and the area beyond it has a surplus, or is unknown while the area before it has no surplus. The exception is a closed valve, which an idle meter from a source never rules out.
 - A meter between zones is `contradicted` if one side has a loss, and the other has a surplus or cancels the loss. A `balanced` area cancels a loss if it has at least half of it to spare, and their two differences together are within the tolerance of the area with the loss.
 - A pipe with no meter is described as a meter that never posts.
-- An area's water, for the loss rule, is its inflow plus any fall in its storage.
 - A day's loss stops counting once each of its zones has had a sound day since, on which its area was balanced and not dry. If that area had zones from outside the persistent loss, it has to have nothing missing at all.
 - No liter is in two persistent losses. The smallest area that has enough days gets it, or of two that are the same size, the one that last lost water as one area.
 - Several zones share a persistent loss if they lost water as one area on some day of its run. If a zone's last 3 losses (the rule's days) all still count, and no area got any of them, the zones of those days share one too.
 - Runs of days follow ids, so a zone or district whose borders change should get a new id.
 - Only posted deliveries count. A load that nobody posts looks like a loss where it was filled, and a shortage where it went.
-- Hours of supply are the time for which any meter into the district was rising, or in a pause that counts. Trucks add none. They're left out if a total rose, in any part of that day, between readings more than 75 minutes apart.
-- A pause that crosses midnight is judged by its whole length, against the `max_pause_minutes` in effect on the day that's reported. One that only begins or ends at midnight doesn't cross it.
+- Trucks add no hours of supply. The hours are left out if a total rose, in any part of that day, between readings more than 75 minutes apart.
+- A pause goes by the `max_pause_minutes` in effect on the day that's reported. One that only begins or ends at midnight doesn't cross it.
 - A standstill next to a fall isn't a pause, and nor is one whose next rise hasn't been posted yet.
 - A district's share is of that day's new water, so shares can add up to over 100% while tanks are drawn down.
 - A shortfall is counted back for 366 days at most, and then has `may_be_longer`.
 - A `below` district's `needed_liters` are what all its liters, doubtful ones included, leave of its target. So if some are doubtful, it may really have needed more.
-- In a period's `shortfall_liters`, a `below` day lacks what all its liters, doubtful ones included, leave of its target. Such a day is short whatever flowed, so it counts even if it isn't among the `days_measured`.
+- A `below` day adds to a period's `shortfall_liters` even if it isn't among the `days_measured`, since it's short whatever flowed.
 - A period's water is worked out for each judged day and then summed, so a tank that falls on one day and refills on the next still adds its fall.
 - A period's meters are followed by id, even if a new network moves or reverses one.
 - A period whose `to` hasn't ended is refused for its `to`, even if it's also reversed or too long.
