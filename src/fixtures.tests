@@ -11,6 +11,9 @@ import ./survey { MeterDay, Survey, TankDay }
 
 pub fn date(text: Str) -> time.Date { time.Date.parse(text) else panic("not a date") }
 
+// A day of March 2026, counting from 1. Other numbers run on into the months around it.
+pub fn march(day: Int) -> time.Date { calendar.plus_days(date("2026-03-01"), day - 1) }
+
 // Reads a camp time, such as "2027-02-10T06:30".
 pub fn moment(text: Str) -> Moment { time.parse("{text}:00+03:00") else panic("not a time") }
 

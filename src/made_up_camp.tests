@@ -2,15 +2,13 @@
 // have. Every meter that works is right, and none is idle, so the cross-check has nothing to find.
 import json
 import random { Rng }
-import time
-import ./fixtures { date, moment }
+import ./fixtures { march, moment }
 import ./network { District, LossRule, Mark, Meter, Network, Tank }
-import ./scenes { engineer }
+import ./scenes { engineer, report_fault }
 
+// A `day` here is a position in a week's lists, so its date is `march(day + 1)`.
 pub const day_count = 7
 pub const zone_ids: List<Text> = ["a", "b", "c"]
-
-pub fn date_of(day: Int) -> time.Date { date("2026-03-{(day + 1).zero_pad(2)}") }
 
 fn midnight(day: Int) -> Moment { moment("2026-03-01T00:00") + 24h * day }
 
@@ -137,9 +135,7 @@ fn Sensor.post(self, kind: Str, field: Str, value_at: fn(Int) -> Int) {
   body = `{"readings":[` + readings.join(",") + "]}"
   expect engineer().post("/{kind}/{@id}/readings", body).status() == 200
   if @faulty_day <= day_count {
-    day = date_of(@faulty_day)
-    fault = json.object().put("last_day", day).finish()
-    expect engineer().put("/faults/{@id}/{day}", fault).status() == 204
+    report_fault(@id, march(@faulty_day + 1), march(@faulty_day + 1))
   }
 }
 

@@ -2,22 +2,19 @@
 import json
 import random { Rng }
 import server/scenarios
-import ./made_up_camp { Camp, date_of, day_count }
+import ./fixtures { march }
+import ./made_up_camp { Camp, day_count }
 import ./network { District, Id, LossRule, Network }
 import ./plain_period { Daily, plain_areas, plain_camp, plain_districts }
-import ./scenes { engineer, post_march, since_march }
+import ./scenes { engineer, post_march, put_network, since_march }
 
 with scenarios
-
-fn put_network(day: Int, network: Network) {
-  expect engineer().put("/networks/{date_of(day)}", json.encode(network)).status() == 204
-}
 
 // Puts wrong meters in place of those on these pipes, and returns the network that has them.
 fn Camp.miscount(self, pipes: [Int], edit rng: Rng) -> Network {
   var network = @network()
   for at in pipes { network.meters[at].id = Id("wrong-{at}") }
-  put_network(0, network)
+  put_network(march(1), network)
 
   for at in pipes {
     usual_percent = 60 + rng.below(80)
@@ -44,7 +41,7 @@ fn change_network(take network: Network, edit rng: Rng) {
   network.districts[0].population = 1 + rng.below(50)
   network.districts.push(District { id: "d0", population: 3 })
   network.zones.reverse()
-  put_network(1 + rng.below(day_count - 1), network)
+  put_network(march(2 + rng.below(day_count - 1)), network)
 }
 
 fn Camp.mend(edit self, zone: Int) { @zones[zone].daily_leak = List.filled(day_count, 0) }
@@ -54,7 +51,7 @@ fn for_each_period(edit rng: Rng, check: fn(Int, Int, Int, scenarios.Reply)) {
   for first in 0..day_count {
     for last in first..day_count {
       percent = [0, 5, rng.below(101)][rng.below(3)]
-      query = "from={date_of(first)}&to={date_of(last)}&percent={percent}"
+      query = "from={march(first + 1)}&to={march(last + 1)}&percent={percent}"
       check(first, last, percent, engineer().get("/period?{query}"))
     }
   }
@@ -72,7 +69,7 @@ test "a period says what its days' reports add up to" (seed: u64) {
     wrong = List.filled_by(camp.pipes.size, at => at).filter(_ => rng.below(3) == 0)
     change_network(camp.miscount(wrong, edit rng), edit rng)
 
-    week = List.filled_by(day_count, day => Daily.fetch(date_of(day)))
+    week = List.filled_by(day_count, day => Daily.fetch(march(day + 1)))
     for_each_period(edit rng, (first, last, percent, reply) => {
       days = week[first..last + 1]
       expect reply.json_at("camp") == plain_camp(days)

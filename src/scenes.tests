@@ -1,6 +1,7 @@
 // Helpers for scenes, which run the real server on a simulated network, disk and clock. Each starts
 // at about noon on 2027-03-01, camp time.
 import json
+import time
 import server/scenarios { TestClient, as_user }
 import ./fixtures { moment, small_camp_json }
 import ./main as program
@@ -69,6 +70,38 @@ pub fn post_days(days: [[Int; 4]], silent: Str = "", tower_rise_mm: Int = 0) {
   }
 
   post_hourly("/tanks/tower/readings", "level_mm", days.size, hour => tower_rise_mm * hour / 24)
+}
+
+// Posts a load that's delivered at noon. It says when it was loaded only if that day is given.
+pub fn post_truck(
+  ticket: Str,
+  from: Str,
+  to: Str,
+  liters: Int,
+  delivered_on: time.Date,
+  loaded_on: time.Date? = none,
+) {
+  var body = json.object()
+    .put("ticket", ticket)
+    .put("truck", "blue")
+    .put("from", from)
+    .put("to", to)
+    .put("liters", liters)
+    .put("delivered_at", moment("{delivered_on}T12:00"))
+  if loaded_on is some(day) { body = body.put("loaded_at", moment("{day}T11:00")) }
+
+  expect engineer().post("/deliveries", body.finish()).status() == 201
+}
+
+pub fn report_fault(sensor: Str, first_day: time.Date, last_day: time.Date?) {
+  var body = json.object()
+  if last_day is some(day) { body = body.put("last_day", day) }
+
+  expect engineer().put("/faults/{sensor}/{first_day}", body.finish()).status() == 204
+}
+
+pub fn put_network(first_day: time.Date, network: Network) {
+  expect engineer().put("/networks/{first_day}", json.encode(network)).status() == 204
 }
 
 pub fn area_summary(day: Str) -> Text {

@@ -4,7 +4,8 @@
 import json
 import server/scenarios { power_loss, start }
 import ./districts { Tenths }
-import ./made_up_camp { Camp, Pipe, Sensor, Zone, date_of, day_count, zone_ids }
+import ./fixtures { march }
+import ./made_up_camp { Camp, Pipe, Sensor, Zone, day_count, zone_ids }
 import ./plain_losses { plain_runs }
 import ./scenes { engineer, since_march }
 
@@ -121,7 +122,7 @@ fn Camp.on_trucks(self, day: Int) -> Int {
 }
 
 fn Camp.check_balance(self, day: Int) {
-  reply = engineer().get("/balance?date={date_of(day)}")
+  reply = engineer().get("/balance?date={march(day + 1)}")
   whole = @account("abc", day)
   bypasses = @pipes.filter(pipe => pipe.from == "well" and not zone_ids.has(pipe.to))
   expect reply.json_at("camp")
@@ -200,7 +201,7 @@ fn Camp.unchecked_meters(self, zones: Str, day: Int) -> List<Text> {
 }
 
 fn Camp.check_losses(self, day: Int, period: Int) {
-  reply = engineer().get("/losses?date={date_of(day)}&days={period}")
+  reply = engineer().get("/losses?date={march(day + 1)}&days={period}")
   history = List.filled_by(min(period, day + 1), age => @spelled(day - age))
   views = plain_runs(history, @rule.days).map(run => {
     days = run.losses.map(loss => day - loss.age).sorted()
@@ -208,8 +209,8 @@ fn Camp.check_losses(self, day: Int, period: Int) {
     view = json.object()
       .put("zones", zones_in(run.zones))
       .put("days_with_loss", run.day_count())
-      .put("first_day", date_of(days[0]))
-      .put("last_day", date_of(days[days.size - 1]))
+      .put("first_day", march(days[0] + 1))
+      .put("last_day", march(days[days.size - 1] + 1))
       .put("unexplained_liters", liters)
       .put("idle_meters", List<Text>())
       .put("unchecked_meters", @unchecked_meters(run.zones, days[days.size - 1]))
@@ -229,7 +230,7 @@ fn Camp.check_losses(self, day: Int, period: Int) {
 
 // shortfalls.tests has the standings and their runs.
 fn Camp.check_districts(self, day: Int) {
-  report = json.parse(engineer().get("/districts?date={date_of(day)}").body)
+  report = json.parse(engineer().get("/districts?date={march(day + 1)}").body)
   expect report.at("districts").items().count() == 2
   for view in report.at("districts").items() {
     id = view.at("id").text()

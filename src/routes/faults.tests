@@ -1,8 +1,9 @@
 import server/scenarios
-import /src/fixtures { line_camp }
+import /src/fixtures { date, line_camp, march }
 import /src/network { Mark, Network, Tank }
 import /src/scenes {
-  area_summary, engineer, post_days, post_evenly, post_march, since_march, with_small_camp,
+  area_summary, engineer, post_days, post_evenly, post_march, report_fault, since_march,
+  with_small_camp,
 }
 
 with scenarios
@@ -30,7 +31,7 @@ test "a meter that's reported faulty merges its zones on just those days" {
 test "a tank that's reported faulty leaves its zone unknown" {
   with_small_camp(() => {
     post_days([[150_000, 60_000, 40_000, 60_000]])
-    expect engineer().put("/faults/tower/2027-02-01", `{}`).status() == 204
+    report_fault("tower", date("2027-02-01"), last_day: none)
     expect area_summary("2027-02-20") == "station unknown 50000, east balanced 0"
   })
 }
@@ -49,19 +50,14 @@ fn camp_read_by_hand() -> Network {
   camp
 }
 
-fn report_fault(sensor: Str, first_day: Int, last_day: Int) {
-  body = json.object().put("last_day", "2026-03-0{last_day}").finish()
-  expect engineer().put("/faults/{sensor}/2026-03-0{first_day}", body).status() == 204
-}
-
 // One meter or tank in the balance of a day in March, as JSON.
 fn sensor_on(day: Int, path: Str) -> Text {
-  engineer().get("/balance?date=2026-03-0{day}").json_at(path)
+  engineer().get("/balance?date={march(day)}").json_at(path)
 }
 
 // The district's standing on a day in March, and its days below target.
 fn standing_on(day: Int) -> (Text, Int) {
-  reply = engineer().get("/districts?date=2026-03-0{day}")
+  reply = engineer().get("/districts?date={march(day)}")
   (reply.text_at("districts.0.standing"), reply.int_at("districts.0.consecutive_days_below_target"))
 }
 
@@ -69,10 +65,10 @@ test "a stuck meter's readings don't spoil the days next to its fault, until tha
   since_march(camp_read_by_hand(), () => {
     for meter in ["bore", "trunk"] { post_march(meter, [80_000; 7], read_at: "12:00") }
     post_march("taps", [80_000, 80_000, 0, 0, 80_000, 80_000, 80_000], read_at: "12:00")
-    report_fault("taps", 4, 5)
+    report_fault("taps", march(4), march(5))
 
     for day in 3..=6 {
-      expect area_summary("2026-03-0{day}") == "station balanced 0, east unknown 80000"
+      expect area_summary("{march(day)}") == "station balanced 0, east unknown 80000"
       expect sensor_on(day, "meters.2") == `{"id":"taps","failure":"reported_faulty"}`
       expect standing_on(day) == ("unknown", 0)
     }
@@ -97,16 +93,16 @@ test "a tank and a meter between zones fail on the days next to their faults too
   since_march(camp, () => {
     for meter in camp.meters { post_march(meter.id, [80_000; 7], read_at: "12:00") }
     post_evenly("/tanks/tower/readings", "level_mm", "2026-03-01T12:00", 24h, [1_000; 8])
-    for sensor in ["tower", "trunk"] { report_fault(sensor, 4, 4) }
+    for sensor in ["tower", "trunk"] { report_fault(sensor, march(4), march(4)) }
 
     for day in 3..=5 {
       expect sensor_on(day, "meters.1") == `{"id":"trunk","failure":"reported_faulty"}`
       expect sensor_on(day, "tanks.0") == `{"id":"tower","failure":"reported_faulty"}`
-      expect area_summary("2026-03-0{day}") == "station+east unknown 0"
+      expect area_summary("{march(day)}") == "station+east unknown 0"
     }
 
     for day in [2, 6] {
-      expect area_summary("2026-03-0{day}") == "station balanced 0, east balanced 0"
+      expect area_summary("{march(day)}") == "station balanced 0, east balanced 0"
     }
   })
 }
@@ -114,7 +110,7 @@ test "a tank and a meter between zones fail on the days next to their faults too
 test "a reading exactly at midnight still serves the sound day on either side of a fault" {
   since_march(line_camp(), () => {
     for meter in ["bore", "trunk", "taps"] { post_march(meter, [80_000; 7]) }
-    report_fault("taps", 4, 5)
+    report_fault("taps", march(4), march(5))
 
     for day in 1..=7 {
       expect sensor_on(day, "meters.2")

@@ -1,8 +1,9 @@
 // Scenes for what /districts says that each district still needed. Day 1 is 2026-03-01.
 import json
 import server/scenarios { Reply }
+import /src/fixtures { march }
 import /src/network { District, Meter, Network }
-import /src/scenes { engineer, post_march, since_march }
+import /src/scenes { engineer, post_march, post_truck, put_network, report_fault, since_march }
 
 with scenarios
 
@@ -31,21 +32,8 @@ fn post_counts(taps_1: Int = 60_000, taps_2: Int = 20_000, overcount: Int = 0) {
   post_march("taps-2", [taps_2; 2])
 }
 
-// Posts a load that leaves the well for d1 on day 1.
-fn truck(ticket: Str, liters: Int, arrives_on: Int = 1) {
-  body = json.object()
-    .put("ticket", ticket)
-    .put("truck", "blue")
-    .put("from", "well")
-    .put("to", "d1")
-    .put("liters", liters)
-    .put("loaded_at", "2026-03-01T11:00:00+03:00")
-    .put("delivered_at", "2026-03-0{arrives_on}T12:00:00+03:00")
-  expect engineer().post("/deliveries", body.finish()).status() == 201
-}
-
 fn report(day: Int = 1, query: Str = "") -> Reply {
-  engineer().get("/districts?date=2026-03-0{day}{query}")
+  engineer().get("/districts?date={march(day)}{query}")
 }
 
 // Shows a field that's left out as "?".
@@ -117,12 +105,12 @@ test "one district's spare water doesn't help another" {
 test "a load lessens the need of the day that it arrives, unless it's void" {
   since_march(camp(), () => {
     post_counts()
-    truck("same-day", 8_000)
+    post_truck("same-day", "well", "d1", 8_000, march(1))
     expect needs() == "d1 2000 1, d2 0 0, camp 1"
     expect engineer().delete("/deliveries/same-day").status() == 204
     expect needs() == "d1 10000 2, d2 0 0, camp 2"
 
-    truck("overnight", 8_000, arrives_on: 2)
+    post_truck("overnight", "well", "d1", 8_000, march(2), loaded_on: march(1))
     expect needs(day: 1) == "d1 10000 2, d2 0 0, camp 2"
     expect needs(day: 2) == "d1 2000 1, d2 0 0, camp 1"
   })
@@ -134,7 +122,7 @@ test "each day's need goes by its own districts and populations" {
   grown.districts.push(District { id: "d3", population: 100 })
   since_march(camp(), () => {
     post_counts()
-    expect engineer().put("/networks/2026-03-02", json.encode(grown)).status() == 204
+    put_network(march(2), grown)
     expect needs(day: 2) == "d1 45000 6, d2 0 0, d3 3500 1, camp 7"
     expect needs(day: 1) == "d1 10000 2, d2 0 0, camp 2"
   })
@@ -155,10 +143,10 @@ test "a failed meter leaves a district's need untold, unless the rest was enough
     post_counts(taps_2: 19_000)
     expect needs(day: 3) == "d1 ? ?, d2 ? ?, camp 0 without 2"
 
-    expect engineer().put("/faults/taps-1/2026-03-01", "\{}").status() == 204
-    truck("nearly", 69_999)
+    report_fault("taps-1", march(1), last_day: none)
+    post_truck("nearly", "well", "d1", 69_999, march(1))
     expect needs() == "d1 ? ?, d2 1000 1, camp 1 without 1"
-    truck("enough", 1)
+    post_truck("enough", "well", "d1", 1, march(1))
     expect needs() == "d1 0 0, d2 1000 1, camp 1"
   })
 }
@@ -169,9 +157,9 @@ test "doubtful liters never bring a district's need down to nothing" {
     expect report().int_at("districts.0.doubtful_liters") == 20_000
     expect needs() == "d1 10000 2, d2 0 0, camp 2"
 
-    truck("as-counted", 10_000)
+    post_truck("as-counted", "well", "d1", 10_000, march(1))
     expect needs() == "d1 ? ?, d2 0 0, camp 0 without 1"
-    truck("for-the-doubt", 20_000)
+    post_truck("for-the-doubt", "well", "d1", 20_000, march(1))
     expect needs() == "d1 0 0, d2 0 0, camp 0"
   })
 }

@@ -2,10 +2,10 @@
 import json
 import random { Rng }
 import server/scenarios
-import /src/fixtures { line_camp, moment }
-import /src/made_up_camp { date_of, day_count }
+import /src/fixtures { line_camp, march, moment }
+import /src/made_up_camp { day_count }
 import /src/network { District, Meter, Network, PauseMinutes }
-import /src/scenes { engineer, post_evenly, post_march, since_march }
+import /src/scenes { engineer, post_evenly, post_march, put_network, report_fault, since_march }
 
 with scenarios
 
@@ -23,20 +23,15 @@ fn post_dial(dial_at: fn(Int) -> Int) {
   post_evenly("/meters/taps/readings", "total_liters", "2026-03-01T00:00", 1m, totals)
 }
 
-fn hours_on(day: Str) -> Text {
-  engineer().get("/districts?date={day}").json_at("districts.0.hours_of_supply")
-}
-
-fn report_faulty(meter: Str, day: Str) {
-  fault = json.object().put("last_day", day).finish()
-  expect engineer().put("/faults/{meter}/{day}", fault).status() == 204
+fn hours_on(day: Int) -> Text {
+  engineer().get("/districts?date={march(day)}").json_at("districts.0.hours_of_supply")
 }
 
 test "a coarse dial shows a whole day of supply if its pauses are short enough" {
   (max_pause, hours) = each((19, "24.00"), (18, "1.20"), (0, "1.20"))
   since_march(camp_with(max_pause), () => {
     post_dial(minute => minute / 20)
-    expect hours_on("2026-03-02") == hours
+    expect hours_on(2) == hours
     expect engineer().get("/districts?date=2026-03-02").int_at("districts.0.piped_liters") == 72_000
   })
 }
@@ -44,11 +39,10 @@ test "a coarse dial shows a whole day of supply if its pauses are short enough" 
 test "each day gets its part of a pause across midnight, unless the other is reported faulty" {
   since_march(camp_with(30), () => {
     post_dial(minute => [23 * 60 + 46, 1_440 + 15, 1_440 + 6 * 60].count(step => step <= minute))
-    expect (hours_on("2026-03-01"), hours_on("2026-03-02")) == ("0.25", "0.26")
+    expect (hours_on(1), hours_on(2)) == ("0.25", "0.26")
 
-    (faulty, other, hours) =
-      each(("2026-03-01", "2026-03-02", "0.03"), ("2026-03-02", "2026-03-01", "0.01"))
-    report_faulty("taps", faulty)
+    (faulty, other, hours) = each((1, 2, "0.03"), (2, 1, "0.01"))
+    report_fault("taps", march(faulty), march(faulty))
     expect hours_on(other) == hours
   })
 }
@@ -57,16 +51,16 @@ test "a pause that only begins or ends at midnight counts next to a faulty day" 
   steps_at = each(0, 1)
   since_march(camp_with(19), () => {
     post_dial(minute => (minute + 20 - steps_at) / 20)
-    for day in ["2026-03-01", "2026-03-03"] { report_faulty("taps", day) }
-    expect hours_on("2026-03-02") == "24.00"
+    for day in [march(1), march(3)] { report_fault("taps", day, day) }
+    expect hours_on(2) == "24.00"
   })
 }
 
 test "each day judges a pause across midnight by its own network" {
   since_march(camp_with(0), () => {
     post_dial(minute => (minute + 10) / 20)
-    expect engineer().put("/networks/2026-03-02", json.encode(camp_with(19))).status() == 204
-    expect (hours_on("2026-03-01"), hours_on("2026-03-02")) == ("1.20", "24.00")
+    put_network(march(2), camp_with(19))
+    expect (hours_on(1), hours_on(2)) == ("1.20", "24.00")
   })
 }
 
@@ -82,7 +76,7 @@ test "a pause may follow a rise from a reading that's a week old" {
       post_evenly("/meters/taps/readings", "total_liters", "2026-03-{at}", 1m, [total])
     }
 
-    expect hours_on("2026-03-09") == "0.50"
+    expect hours_on(9) == "0.50"
   })
 }
 
@@ -137,7 +131,7 @@ fn Dial.post(self) {
 
   body = `{"readings":[` + readings.join(",") + "]}"
   expect engineer().post("/meters/{@meter.id}/readings", body).status() == 200
-  report_faulty(@meter.id, "{date_of(@faulty_day)}")
+  report_fault(@meter.id, march(@faulty_day + 1), march(@faulty_day + 1))
 }
 
 // Returns none if the total rose between readings that are too far apart to tell.
@@ -187,7 +181,7 @@ test "hours of supply are the minutes in which some meter rose or briefly paused
   since_march(camp, () => {
     for dial in dials { dial.post() }
     for day in 0..day_count {
-      report = json.parse(engineer().get("/districts?date={date_of(day)}").body)
+      report = json.parse(engineer().get("/districts?date={march(day + 1)}").body)
       for view in report.at("districts").items() {
         id = view.at("id").text()
         own = dials.filter(dial => dial.meter.to == id)

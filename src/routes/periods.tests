@@ -1,19 +1,17 @@
 // Scenes for /period. Day 1 is 2026-03-01, and a meter counts 60,000 liters a day unless a scene
 // says otherwise.
 import json
-import time
 import server/scenarios { Reply }
-import /src/calendar
-import /src/fixtures { date, line_camp, small_camp }
+import /src/fixtures { line_camp, march, small_camp }
 import /src/network { District, Id, LossRule, Meter, Network, Tank }
-import /src/scenes { engineer, key_holder, post_evenly, post_march, since_march }
+import /src/scenes {
+  engineer, key_holder, post_evenly, post_march, post_truck, put_network, report_fault, since_march,
+}
 
 with scenarios
 
-fn day(number: Int) -> time.Date { calendar.plus_days(date("2026-03-01"), number - 1) }
-
 fn period(first: Int = 1, last: Int = 10, query: Str = "") -> Reply {
-  engineer().get("/period?from={day(first)}&to={day(last)}{query}")
+  engineer().get("/period?from={march(first)}&to={march(last)}{query}")
 }
 
 // Some fields of one part of a report, as JSON with spaces between them.
@@ -52,28 +50,10 @@ fn post_line(bore: [Int] = usual, trunk: [Int] = usual, taps: [Int] = usual) {
   }
 }
 
-fn report_fault(sensor: Str, first: Int, last: Int) {
-  fault = json.object().put("last_day", day(last)).finish()
-  expect engineer().put("/faults/{sensor}/{day(first)}", fault).status() == 204
-}
-
-// A truck loads at the station at noon on one day, and reaches d1 at noon.
-fn truck(liters: Int, loaded_on: Int, delivered_on: Int) {
-  body = json.object()
-    .put("ticket", "t-1")
-    .put("truck", "blue")
-    .put("from", "station")
-    .put("to", "d1")
-    .put("liters", liters)
-    .put("loaded_at", "{day(loaded_on)}T12:00:00+03:00")
-    .put("delivered_at", "{day(delivered_on)}T12:00:00+03:00")
-  expect engineer().post("/deliveries", body.finish()).status() == 201
-}
-
 test "a steady leak within each day's tolerance shows over ten days" {
   since_march(line_camp(), () => {
     post_line(bore: [65_000; 10])
-    expect engineer().get("/losses?date={day(10)}").json_at("losses") == "[]"
+    expect engineer().get("/losses?date={march(10)}").json_at("losses") == "[]"
 
     reply = period()
     expect (reply.text_at("from"), reply.text_at("to")) == ("2026-03-01", "2026-03-10")
@@ -136,7 +116,7 @@ test "a row's water includes each day's fall in storage, and its rule is the las
     post_line(bore: [55_010, 75_000, 65_000])
     post_evenly("/tanks/tower/readings", "level_mm", "2026-03-01T00:00", 24h, [900, 700, 900, 900])
     stricter = Network { ..camp, loss_rule: LossRule { percent: 1, liters: 3_300, days: 1 } }
-    expect engineer().put("/networks/{day(3)}", json.encode(stricter)).status() == 204
+    put_network(march(3), stricter)
 
     expect rows(period(1, 2))[0] == "station unknown 10010 7000"
     expect rows(period(1, 3)) == ["station loss 15010 10250", "east balanced 0 9900"]
@@ -196,7 +176,7 @@ test "a day on which the inlet undercounts leaves a leak in doubt, until the fau
     expect day_counts(period(), 0) == "9 0 1 0" and suspects(period())[0] == "[]"
     expect period().int_at("areas.0.surplus_liters") == 30_000
 
-    report_fault("bore", 5, 5)
+    report_fault("bore", march(5), march(5))
     expect rows(period())[0] == "station loss 45000 29250"
     expect day_counts(period(), 0) == "9 0 0 1"
     expect period().int_at("areas.0.surplus_liters") == 0
@@ -207,10 +187,10 @@ test "a day on which the inlet undercounts leaves a leak in doubt, until the fau
 test "zones that were merged on some days have a row of their own for those" {
   since_march(line_camp(), () => {
     post_line(bore: [65_000; 10])
-    report_fault("trunk", 9, 10)
+    report_fault("trunk", march(9), march(10))
     expect rows(period())[1] == "east+station unknown 10000 6500"
 
-    report_fault("trunk", 8, 10)
+    report_fault("trunk", march(8), march(10))
     reply = period()
     expect rows(reply)
       == ["station loss 35000 22750", "east+station loss 15000 9750", "east balanced 0 21000"]
@@ -247,14 +227,14 @@ test "a district's days each go by their own network, and only measured ones are
       taps: [60_000, 100_000, 60_000, 90_000, 60_000],
     )
 
-    report_fault("taps", 3, 3)
+    report_fault("taps", march(3), march(3))
     var grown = line_camp()
     grown.districts = [
       District { id: "d0", population: 100 },
       District { id: "d1", population: 3000 },
     ]
-    expect engineer().put("/networks/{day(5)}", json.encode(grown)).status() == 204
-    truck(15_000, loaded_on: 5, delivered_on: 5)
+    put_network(march(5), grown)
+    post_truck("t-1", "station", "d1", 15_000, march(5), loaded_on: march(5))
 
     reply = period(1, 5)
     expect district_ids(reply) == ["d1", "d0"]
@@ -306,7 +286,7 @@ test "districts go by their days below target, then their unknown days, then the
 test "a load that's on the road as a period ends isn't lost, and hasn't arrived" {
   since_march(line_camp(), () => {
     post_line(bore: usual[..9] + [68_000, 60_000], trunk: [60_000; 11], taps: [60_000; 11])
-    truck(8_000, loaded_on: 10, delivered_on: 11)
+    post_truck("t-1", "station", "d1", 8_000, march(11), loaded_on: march(10))
 
     fields = ["supply_liters", "on_trucks_change_liters", "unexplained_liters"]
     expect figures(period(1, 10), "camp", fields) == "608000 8000 0"
@@ -321,24 +301,24 @@ test "a period has 1 to 366 days that have ended, and a network on the first" {
   since_march(line_camp(), () => {
     scenarios.wait(48h)  // It's now day 368.
     omar = key_holder(`{"name":"omar","role":"coordinator"}`)
-    expect omar.get("/period?from={day(1)}&to={day(1)}").int_at("camp.days_incomplete") == 1
+    expect omar.get("/period?from={march(1)}&to={march(1)}").int_at("camp.days_incomplete") == 1
     expect period(1, 366).int_at("camp.days_incomplete") == 366
     expect period(2, 367, "&percent=100").status() == 200
     expect period(0, 10).status() == 404
 
     refused = [
-      ("to={day(10)}", "from"),
-      ("from=&to={day(10)}", "from"),
-      ("from=2026-02-30&to={day(10)}", "from"),
-      ("from={day(2)}&to={day(1)}", "from"),
-      ("from={day(1)}&to={day(367)}", "from"),
-      ("from={day(1)}", "to"),
-      ("from={day(360)}&to={day(368)}", "to"),
-      ("from={day(1)}&to=2999-12-31", "to"),
-      ("from={day(1)}&to={day(10)}&percent=101", "percent"),
-      ("from={day(1)}&to={day(10)}&percent=-1", "percent"),
-      ("from={day(1)}&to={day(10)}&percent=2.5", "percent"),
-      ("from={day(1)}&to={day(10)}&percent=", "percent"),
+      ("to={march(10)}", "from"),
+      ("from=&to={march(10)}", "from"),
+      ("from=2026-02-30&to={march(10)}", "from"),
+      ("from={march(2)}&to={march(1)}", "from"),
+      ("from={march(1)}&to={march(367)}", "from"),
+      ("from={march(1)}", "to"),
+      ("from={march(360)}&to={march(368)}", "to"),
+      ("from={march(1)}&to=2999-12-31", "to"),
+      ("from={march(1)}&to={march(10)}&percent=101", "percent"),
+      ("from={march(1)}&to={march(10)}&percent=-1", "percent"),
+      ("from={march(1)}&to={march(10)}&percent=2.5", "percent"),
+      ("from={march(1)}&to={march(10)}&percent=", "percent"),
     ]
 
     for (query, field) in refused {

@@ -1,31 +1,20 @@
 import server/scenarios
-import /src/fixtures { line_camp, put_readings, readings_of, small_camp_json }
+import /src/fixtures { line_camp, march, put_readings, readings_of, small_camp_json }
 import /src/network { LossRule, Meter, Network, Percent, SensorKind, Tank }
 import /src/scenes {
-  area_summary, engineer, post_days, post_daily_flows, post_march, since_march, with_small_camp,
+  area_summary, engineer, post_days, post_daily_flows, post_march, post_truck, report_fault,
+  since_march, with_small_camp,
 }
 
 with scenarios
 
-// Posts a delivery at noon.
-fn truck(ticket: Str, from: Str, to: Str, liters: Int, day: Str = "2027-02-20") {
-  body = json.object()
-    .put("ticket", ticket)
-    .put("truck", "blue")
-    .put("from", from)
-    .put("to", to)
-    .put("liters", liters)
-    .put("delivered_at", "{day}T12:00:00+03:00")
-  expect engineer().post("/deliveries", body.finish()).status() == 201
-}
-
 test "a day's balance counts pipes, tanks and trucks, and only new water as supply" {
   with_small_camp(() => {
     post_days([[100_000, 50_000, 30_000, 40_000]], tower_rise_mm: 200)
-    truck("between-zones", "station", "east", 10_000)
-    truck("from-source", "well", "district-1", 7_000)
-    truck("to-outlet", "east", "hospital", 3_000)
-    truck("mistake", "well", "east", 99_000)
+    post_truck("between-zones", "station", "east", 10_000, fixtures.date("2027-02-20"))
+    post_truck("from-source", "well", "district-1", 7_000, fixtures.date("2027-02-20"))
+    post_truck("to-outlet", "east", "hospital", 3_000, fixtures.date("2027-02-20"))
+    post_truck("mistake", "well", "east", 99_000, fixtures.date("2027-02-20"))
     expect engineer().delete("/deliveries/mistake").status() == 204
 
     report = json.decode<BalanceReport>(engineer().get("/balance?date=2027-02-20").body)
@@ -104,7 +93,7 @@ test "the district that has been short for longest comes first" {
       [90_000, 50_000, 40_000, 50_000],
       [100_000, 60_000, 40_000, 60_000],
     ])
-    truck("top-up", "station", "district-1", 5_000)
+    post_truck("top-up", "station", "district-1", 5_000, fixtures.date("2027-02-20"))
 
     expect district_views("2027-02-22")[0] == DistrictView {
       id: "district-2",
@@ -197,9 +186,9 @@ test "a district meets its target only once trucks make up for its doubtful lite
     expect doubts() == "d1 unknown 20000"
     expect district_views("2026-03-01")[0].liters_per_person == 40.0
 
-    truck("nearly", "well", "d1", 9_999, day: "2026-03-01")
+    post_truck("nearly", "well", "d1", 9_999, march(1))
     expect doubts() == "d1 unknown 20000"
-    truck("enough", "well", "d1", 1, day: "2026-03-01")
+    post_truck("enough", "well", "d1", 1, march(1))
     expect doubts() == "d1 met 20000"
   })
 }
@@ -207,7 +196,7 @@ test "a district meets its target only once trucks make up for its doubtful lite
 test "trucked liters aren't doubtful, even from a zone with a surplus" {
   since_march(line_camp(), () => {
     post_first_day(0, 0, 1_000)
-    truck("from-east", "east", "d1", 70_000, day: "2026-03-01")
+    post_truck("from-east", "east", "d1", 70_000, march(1))
     expect doubts() == "d1 met 1000"
   })
 }
@@ -396,7 +385,7 @@ test "a mended leak isn't moved to two zones because the sound one's meter goes 
     post_march("bore", List.filled(5, 100_000) + [80_000])
     post_march("trunk", [80_000; 6])
     post_march("taps", [80_000; 5])
-    expect engineer().put("/faults/trunk/2026-03-01", `{"last_day":"2026-03-01"}`).status() == 204
+    report_fault("trunk", march(1), march(1))
 
     expect loss_views("date=2026-03-05").map(view => view.zones.join("+")) == ["station"]
     expect area_summary("2026-03-06") == "station balanced 0, east unknown 80000"
@@ -413,9 +402,8 @@ test "a leak is reported on its third day, though the meters on its two sides fa
       post_march(meter, [liters; 3])
     }
 
-    for (meter, day) in [("trunk", "2026-03-01"), ("spur", "2026-03-02"), ("trunk", "2026-03-03")] {
-      fault = json.object().put("last_day", day).finish()
-      expect engineer().put("/faults/{meter}/{day}", fault).status() == 204
+    for (meter, day) in [("trunk", 1), ("spur", 2), ("trunk", 3)] {
+      report_fault(meter, march(day), march(day))
     }
 
     expect loss_views("date=2026-03-02") == []
@@ -467,7 +455,7 @@ test "a stuck inlet meter doesn't clear a leak" {
 test "a surplus that a leaking zone shares with its neighbor doesn't clear the leak" {
   since_march(line_camp(), () => {
     post_stuck_inlet()
-    expect engineer().put("/faults/trunk/2026-03-04", `{"last_day":"2026-03-04"}`).status() == 204
+    report_fault("trunk", march(4), march(4))
     expect loss_summary("2026-03-04") == "[station 3 90000 1-3] unjudged [station, east]"
   })
 }

@@ -2,9 +2,9 @@
 // plain count.
 import json
 import server/scenarios
-import /src/made_up_camp { date_of }
+import /src/fixtures { march }
 import /src/network { District, LossRule, Meter, Network }
-import /src/scenes { engineer, post_march, since_march }
+import /src/scenes { engineer, post_march, put_network, report_fault, since_march }
 
 with scenarios
 
@@ -49,12 +49,10 @@ fn network_of(day: [DistrictDay; 2]) -> Network {
 
 fn post(days: Days) {
   for at, day in days {
-    expect engineer().put("/networks/{date_of(at)}", json.encode(network_of(day))).status() == 204
+    date = march(at + 1)
+    put_network(date, network_of(day))
     for number, own in day {
-      if not own.is_meter_faulty() { continue }
-
-      fault = json.object().put("last_day", date_of(at)).finish()
-      expect engineer().put("/faults/tap-{number}/{date_of(at)}", fault).status() == 204
+      if own.is_meter_faulty() { report_fault("tap-{number}", date, date) }
     }
   }
 
@@ -111,7 +109,7 @@ test "each district's run of days below target is what counting day by day gives
       })
 
       expected = worst_first.map(number => copy rows[number])
-      reply = engineer().get("/districts?date={date_of(at)}&truck_liters={truck_liters}")
+      reply = engineer().get("/districts?date={march(at + 1)}&truck_liters={truck_liters}")
       expect json.decode<List<Row>>(reply.json_at("districts")) == expected
       expect reply.int_at("needed_loads") == expected.sum(row => row.needed_loads else 0)
     }
