@@ -4,7 +4,7 @@ import time
 import ./alignment { Storage }
 import ./areas
 import ./calendar
-import ./network { District, Id, Liters, Meter, Network, SensorKind }
+import ./network { District, Id, Liters, Meter, Network, SensorKind, Tank }
 import ./series { Reading }
 import ./state { State }
 import ./survey { MeterDay, Survey, TankDay }
@@ -38,6 +38,9 @@ pub const small_camp_json = `
   `
 
 pub fn small_camp() -> Network { json.decode<Network>(small_camp_json) }
+
+// The small camp's tank, in any zone. It holds 50 liters for each millimeter.
+pub fn tower_in(zone: Id) -> Tank { Tank { ..small_camp().tanks[0], zone } }
 
 //   well --bore--> station --trunk--> east --taps--> d1, which needs 70,000 liters a day
 pub fn line_camp() -> Network {

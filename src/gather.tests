@@ -42,7 +42,7 @@ fn Taken.is_suspect(self, reports: [Report]) -> Bool { covers(reports, @quarter.
 fn day_numbered(number: Int) -> time.Date { calendar.plus_days(date("2027-02-10"), number) }
 
 // The meter `taps` and the tank `tower` get the same readings, and the same faults.
-fn camp_with(taken: [Taken], reports: [Report]) -> State {
+fn state_with_readings(taken: [Taken], reports: [Report]) -> State {
   var camp = line_camp()
   camp.meters[2].max_gap_minutes = 2_880
   camp.meters[2].max_liters_per_hour = 1_400
@@ -78,7 +78,7 @@ test "a wrong reading from a day that's reported faulty changes no flow or stora
   drawn: Reports,
 ) {
   (taken, reports) = (take_readings(steps), in_force(drawn))
-  sound = camp_with(taken, [])
+  sound = state_with_readings(taken, [])
   for day in 0..day_count {
     // A reading that's taken just as the day starts or ends is believed, and is left right.
     misread = taken.map(each => {
@@ -87,7 +87,7 @@ test "a wrong reading from a day that's reported faulty changes no flow or stora
       Taken { ..each, value: each.value + if is_wrong { 400 } else { 0 } }
     })
 
-    (meter, tank) = measured_on(camp_with(misread, reports), day)
+    (meter, tank) = measured_on(state_with_readings(misread, reports), day)
     (true_meter, true_tank) = measured_on(sound, day)
     if meter.flow is :known(_) { expect meter.flow == true_meter.flow }
     if tank.storage is :known(_) { expect tank.storage == true_tank.storage }
@@ -109,7 +109,7 @@ test "a fault fails its own days and those that lean on its readings, and change
   drawn: Reports,
 ) {
   (taken, reports) = (take_readings(steps), in_force(drawn))
-  (unreported, reported) = (camp_with(taken, []), camp_with(taken, reports))
+  (unreported, reported) = (state_with_readings(taken, []), state_with_readings(taken, reports))
   for day in 0..day_count {
     leans = starts_in_doubt(taken, reports, day) or starts_in_doubt(taken, reports, day + 1)
     var (meter, tank) = measured_on(unreported, day)
@@ -128,7 +128,8 @@ test "a fault fails its own days and those that lean on its readings, and change
 // The meter's and the tank's failures on day 2. Takes each reading's quarter and value.
 fn failures(pairs: [(Int, Int)], faulty_day: DayNumber) -> (Failure?, Failure?) {
   taken = pairs.map(((quarter, value)) => Taken { quarter, value })
-  (meter, tank) = measured_on(camp_with(taken, [Report { first: faulty_day, extra_days: 0 }]), 2)
+  (meter, tank) =
+    measured_on(state_with_readings(taken, [Report { first: faulty_day, extra_days: 0 }]), 2)
   (meter.flow.failure(), tank.storage.failure())
 }
 
@@ -160,7 +161,7 @@ test "a day is measured as if all of a meter's readings were at hand" (leaps: Le
     taken.push(Taken { quarter, value })
   }
 
-  state = camp_with(taken, [])
+  state = state_with_readings(taken, [])
   taps = (state.network_on(day_numbered(0)) else panic("no network")).meters[2]
   readings = readings_of(taken.map(each => (each.quarter * 360, each.value)))
   for day in 0..day_count {
@@ -184,7 +185,7 @@ test "a day with many readings is measured as if all were at hand" (seed: u64) {
   }
 
   readings = readings_of(pairs)
-  var state = camp_with([], [])
+  var state = state_with_readings([], [])
   put_readings(edit state, :meter, "taps", readings)
   put_readings(edit state, :tank, "tower", readings)
   camp = state.network_on(day_numbered(0)) else panic("no network")
@@ -214,8 +215,8 @@ test "a wild total isn't taken for flow because a long silence lies next to it" 
 }
 
 // The tests below give `taps` a pause, which makes it a coarse dial.
-fn camp_with_dial(readings: [Reading], limit: Liters) -> State {
-  var state = camp_with([], [])
+fn state_with_dial(readings: [Reading], limit: Liters) -> State {
+  var state = state_with_readings([], [])
   _ = state.networks.update(day_numbered(0), camp => {
     camp.meters[2].max_liters_per_hour = limit
     camp.meters[2].max_pause_minutes = 30
@@ -246,7 +247,7 @@ test "a sound dial is never too fast while its flow is within its limit" (
     pairs.push((minutes, flowed / 60 / step * step))
   }
 
-  state = camp_with_dial(readings_of(pairs), limit)
+  state = state_with_dial(readings_of(pairs), limit)
   for day in 0..3 { expect measured_on(state, day).0.flow is :known(_) }
 }
 
@@ -288,7 +289,7 @@ test "a coarse dial is judged by each of its rises, and by its whole day" (seed:
     pairs.push((minutes, value))
   }
 
-  state = camp_with_dial(readings_of(pairs), 1_400)
+  state = state_with_dial(readings_of(pairs), 1_400)
   for day in 0..day_count {
     expect measured_on(state, day).0.flow == plain_dial_day(pairs, day)
   }

@@ -51,6 +51,17 @@ pub fn post_march(meter: Str, counts: [Int], read_at: Str = "00:00") {
   post_evenly("/meters/{meter}/readings", "total_liters", "2026-03-01T{read_at}", 24h, totals)
 }
 
+// Takes what each meter counted on every day from 2026-03-01.
+pub fn post_steady(day_count: Int, counts: [(Str, Int)]) {
+  for (meter, liters) in counts { post_march(meter, List.filled(day_count, liters)) }
+}
+
+// Reads a meter each minute from the start of 2026-03-01. Takes its total at each minute.
+pub fn post_dial(meter: Str, day_count: Int, liters_at: fn(Int) -> Int) {
+  totals = List.filled_by(day_count * 1_440 + 1, liters_at)
+  post_evenly("/meters/{meter}/readings", "total_liters", "2026-03-01T00:00", 1m, totals)
+}
+
 // Posts a reading for each hour of some days, from the start of 2027-02-20.
 fn post_hourly(path: Str, field: Str, day_count: Int, value_at: fn(Int) -> Int) {
   post_evenly(path, field, "2027-02-20T00:00", 1h, List.filled_by(day_count * 24 + 1, value_at))

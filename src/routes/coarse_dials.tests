@@ -1,12 +1,12 @@
 // Scenes for the speed limit of a meter that counts in whole cubic meters and is read each minute.
 import server/scenarios
 import /src/network { District, Meter, Network, PauseMinutes }
-import /src/scenes { engineer, post_evenly, since_march }
+import /src/scenes { engineer, post_dial, since_march }
 
 with scenarios
 
 // The district needs 140,000 liters a day.
-fn camp_with(max_pause_minutes: PauseMinutes) -> Network {
+fn dial_camp(max_pause_minutes: PauseMinutes) -> Network {
   Network {
     sources: ["well"],
     zones: [],
@@ -17,12 +17,6 @@ fn camp_with(max_pause_minutes: PauseMinutes) -> Network {
   }
 }
 
-// Takes the total at each minute from the start of 2026-03-01.
-fn post_dial(day_count: Int, total_at: fn(Int) -> Int) {
-  totals = List.filled_by(day_count * 1_440 + 1, total_at)
-  post_evenly("/meters/dial/readings", "total_liters", "2026-03-01T00:00", 1m, totals)
-}
-
 // The meter's liters, or its failure.
 fn measured(day: Str = "2026-03-01") -> Text {
   reply = engineer().get("/balance?date={day}")
@@ -30,8 +24,8 @@ fn measured(day: Str = "2026-03-01") -> Text {
 }
 
 test "a coarse dial at a quarter of its limit works, and its short district gets its loads" {
-  since_march(camp_with(30), () => {
-    post_dial(1, minute => minute / 12 * 1_000)
+  since_march(dial_camp(30), () => {
+    post_dial("dial", 1, minute => minute / 12 * 1_000)
     expect measured() == "120000"
 
     reply = engineer().get("/districts?date=2026-03-01")
@@ -42,32 +36,32 @@ test "a coarse dial at a quarter of its limit works, and its short district gets
 
 test "a coarse dial's rise may be up to 1,000 liters over its limit" {
   (extra, expected) = each((333, "120333"), (334, "too_fast"))
-  since_march(camp_with(30), () => {
-    post_dial(1, minute => minute / 12 * 1_000 + if minute >= 600 { extra } else { 0 })
+  since_march(dial_camp(30), () => {
+    post_dial("dial", 1, minute => minute / 12 * 1_000 + if minute >= 600 { extra } else { 0 })
     expect measured() == expected
   })
 }
 
 test "a coarse dial's day may be up to 1,000 liters over its limit, and only that day fails" {
   (minutes, expected) = each((481, "481000"), (482, "too_fast"))
-  since_march(camp_with(30), () => {
-    post_dial(3, minute => (minute - 1_440).clamp(0, minutes) * 1_000)
+  since_march(dial_camp(30), () => {
+    post_dial("dial", 3, minute => (minute - 1_440).clamp(0, minutes) * 1_000)
     expect ["2026-03-01", "2026-03-02", "2026-03-03"].map(day => measured(day))
       == ["0", expected, "0"]
   })
 }
 
 test "a coarse dial that counts too much in a day keeps another failure that it has" {
-  since_march(camp_with(30), () => {
-    post_dial(2, minute => minute * 1_000 - if minute == 1_000 { 1_001 } else { 0 })
+  since_march(dial_camp(30), () => {
+    post_dial("dial", 2, minute => minute * 1_000 - if minute == 1_000 { 1_001 } else { 0 })
     expect engineer().delete("/meters/dial/readings/2026-03-02T21:00:00Z").status() == 204
     expect (measured("2026-03-01"), measured("2026-03-02")) == ("ran_backward", "silent")
   })
 }
 
 test "a meter with no pause is held to its limit at each reading" {
-  since_march(camp_with(0), () => {
-    post_dial(1, minute => minute / 12 * 1_000)
+  since_march(dial_camp(0), () => {
+    post_dial("dial", 1, minute => minute / 12 * 1_000)
     expect measured() == "too_fast"
   })
 }

@@ -2,8 +2,8 @@ import server/scenarios
 import /src/fixtures { date, line_camp, march }
 import /src/network { Mark, Network, Tank }
 import /src/scenes {
-  area_summary, engineer, post_days, post_evenly, post_march, report_fault, since_march,
-  with_small_camp,
+  area_summary, engineer, post_days, post_evenly, post_march, post_steady, report_fault,
+  since_march, with_small_camp,
 }
 
 with scenarios
@@ -109,7 +109,7 @@ test "a tank and a meter between zones fail on the days next to their faults too
 
 test "a reading exactly at midnight still serves the sound day on either side of a fault" {
   since_march(line_camp(), () => {
-    for meter in ["bore", "trunk", "taps"] { post_march(meter, [80_000; 7]) }
+    post_steady(7, [("bore", 80_000), ("trunk", 80_000), ("taps", 80_000)])
     report_fault("taps", march(4), march(5))
 
     for day in 1..=7 {

@@ -2,9 +2,9 @@
 // something. Day 1 is 2026-03-01.
 import json
 import server/scenarios
-import /src/fixtures { line_camp, small_camp }
-import /src/network { District, Meter, Network, Tank }
-import /src/scenes { area_summary, engineer, post_evenly, post_march, since_march }
+import /src/fixtures { line_camp, tower_in }
+import /src/network { District, Meter, Network }
+import /src/scenes { area_summary, engineer, post_evenly, post_march, post_steady, since_march }
 
 with scenarios
 
@@ -16,11 +16,6 @@ fn forked_camp() -> Network {
   camp.meters[2].id = "taps-1"
   camp.meters.push(Meter { id: "taps-2", from: "station", to: "d2" })
   camp
-}
-
-// Takes what each meter counted on every day.
-fn post_steady(day_count: Int, counts: [(Str, Int)]) {
-  for (meter, liters) in counts { post_march(meter, List.filled(day_count, liters)) }
 }
 
 // Each meter that failed on day 1, and why.
@@ -104,7 +99,7 @@ test "two stuck meters in a row are both failed, though the zone between them is
 }
 
 test "a stuck tank gauge behind a valve that's often closed makes its row doubtful" {
-  camp = Network { ..forked_camp(), tanks: [Tank { ..small_camp().tanks[0], zone: "east" }] }
+  camp = Network { ..forked_camp(), tanks: [tower_in("east")] }
   since_march(camp, () => {
     filled = List.filled_by(30, day => if day % 3 == 0 { 150_000 } else { 0 })
     post_march("bore", filled.map(liters => 400_000 + liters))

@@ -3,7 +3,7 @@ import json
 import server/scenarios { Reply }
 import /src/fixtures { march }
 import /src/network { District, Meter, Network }
-import /src/scenes { engineer, post_march, post_truck, put_network, report_fault, since_march }
+import /src/scenes { engineer, post_steady, post_truck, put_network, report_fault, since_march }
 
 with scenarios
 
@@ -27,9 +27,7 @@ fn camp() -> Network {
 
 // Posts the same counts for days 1 and 2. The overcount is what the taps count beyond the bore.
 fn post_counts(taps_1: Int = 60_000, taps_2: Int = 20_000, overcount: Int = 0) {
-  post_march("bore", [taps_1 + taps_2 - overcount; 2])
-  post_march("taps-1", [taps_1; 2])
-  post_march("taps-2", [taps_2; 2])
+  post_steady(2, [("bore", taps_1 + taps_2 - overcount), ("taps-1", taps_1), ("taps-2", taps_2)])
 }
 
 fn report(day: Int = 1, query: Str = "") -> Reply {

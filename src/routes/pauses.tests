@@ -5,22 +5,16 @@ import server/scenarios
 import /src/fixtures { line_camp, march, moment }
 import /src/made_up_camp { day_count }
 import /src/network { District, Meter, Network, PauseMinutes }
-import /src/scenes { engineer, post_evenly, post_march, put_network, report_fault, since_march }
+import /src/scenes {
+  engineer, post_dial, post_evenly, post_steady, put_network, report_fault, since_march,
+}
 
 with scenarios
 
-fn camp_with(max_pause: PauseMinutes) -> Network {
+fn camp_with_pause(max_pause: PauseMinutes) -> Network {
   var camp = line_camp()
   camp.meters[2].max_pause_minutes = max_pause
   camp
-}
-
-// Reads the taps each minute for three days. Takes the cubic meters that they show at each minute.
-fn post_dial(dial_at: fn(Int) -> Int) {
-  for meter in ["bore", "trunk"] { post_march(meter, [60_000; 3]) }
-
-  totals = List.filled_by(3 * 1_440 + 1, minute => 1_000 * dial_at(minute))
-  post_evenly("/meters/taps/readings", "total_liters", "2026-03-01T00:00", 1m, totals)
 }
 
 fn hours_on(day: Int) -> Text {
@@ -29,16 +23,19 @@ fn hours_on(day: Int) -> Text {
 
 test "a coarse dial shows a whole day of supply if its pauses are short enough" {
   (max_pause, hours) = each((19, "24.00"), (18, "1.20"), (0, "1.20"))
-  since_march(camp_with(max_pause), () => {
-    post_dial(minute => minute / 20)
+  since_march(camp_with_pause(max_pause), () => {
+    post_steady(3, [("bore", 60_000), ("trunk", 60_000)])
+    post_dial("taps", 3, minute => minute / 20 * 1_000)
     expect hours_on(2) == hours
     expect engineer().get("/districts?date=2026-03-02").int_at("districts.0.piped_liters") == 72_000
   })
 }
 
 test "each day gets its part of a pause across midnight, unless the other is reported faulty" {
-  since_march(camp_with(30), () => {
-    post_dial(minute => [23 * 60 + 46, 1_440 + 15, 1_440 + 6 * 60].count(step => step <= minute))
+  since_march(camp_with_pause(30), () => {
+    rises_at = [23 * 60 + 46, 1_440 + 15, 1_440 + 6 * 60]
+    post_steady(3, [("bore", 60_000), ("trunk", 60_000)])
+    post_dial("taps", 3, minute => rises_at.count(rise => rise <= minute) * 1_000)
     expect (hours_on(1), hours_on(2)) == ("0.25", "0.26")
 
     (faulty, other, hours) = each((1, 2, "0.03"), (2, 1, "0.01"))
@@ -49,23 +46,25 @@ test "each day gets its part of a pause across midnight, unless the other is rep
 
 test "a pause that only begins or ends at midnight counts next to a faulty day" {
   steps_at = each(0, 1)
-  since_march(camp_with(19), () => {
-    post_dial(minute => (minute + 20 - steps_at) / 20)
+  since_march(camp_with_pause(19), () => {
+    post_steady(3, [("bore", 60_000), ("trunk", 60_000)])
+    post_dial("taps", 3, minute => (minute + 20 - steps_at) / 20 * 1_000)
     for day in [march(1), march(3)] { report_fault("taps", day, day) }
     expect hours_on(2) == "24.00"
   })
 }
 
 test "each day judges a pause across midnight by its own network" {
-  since_march(camp_with(0), () => {
-    post_dial(minute => (minute + 10) / 20)
-    put_network(march(2), camp_with(19))
+  since_march(camp_with_pause(0), () => {
+    post_steady(3, [("bore", 60_000), ("trunk", 60_000)])
+    post_dial("taps", 3, minute => (minute + 10) / 20 * 1_000)
+    put_network(march(2), camp_with_pause(19))
     expect (hours_on(1), hours_on(2)) == ("1.20", "24.00")
   })
 }
 
 test "a pause may follow a rise from a reading that's a week old" {
-  since_march(camp_with(60), () => {
+  since_march(camp_with_pause(60), () => {
     for (at, total) in [
       ("01T12:00", 0),
       ("08T23:30", 1),

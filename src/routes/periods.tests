@@ -1,11 +1,11 @@
-// Scenes for /period. Day 1 is 2026-03-01, and a meter counts 60,000 liters a day unless a scene
-// says otherwise.
+// Scenes for /period.
 import json
 import server/scenarios { Reply }
-import /src/fixtures { line_camp, march, small_camp }
-import /src/network { District, Id, LossRule, Meter, Network, Tank }
+import /src/fixtures { line_camp, march, tower_in }
+import /src/network { District, Id, LossRule, Meter, Network }
 import /src/scenes {
-  engineer, key_holder, post_evenly, post_march, post_truck, put_network, report_fault, since_march,
+  engineer, key_holder, post_evenly, post_march, post_steady, post_truck, put_network, report_fault,
+  since_march,
 }
 
 with scenarios
@@ -37,22 +37,9 @@ fn suspects(reply: Reply) -> List<Text> {
   List.filled_by(reply.int_at("areas.size"), at => reply.json_at("areas.{at}.suspect_meters"))
 }
 
-// Its tank holds 50 liters for each millimeter.
-fn camp_with_tank(zone: Id) -> Network {
-  Network { ..line_camp(), tanks: [Tank { ..small_camp().tanks[0], zone }] }
-}
-
-const usual: List<Int> = List.filled(10, 60_000)
-
-fn post_line(bore: [Int] = usual, trunk: [Int] = usual, taps: [Int] = usual) {
-  for (meter, counts) in [("bore", bore), ("trunk", trunk), ("taps", taps)] {
-    post_march(meter, counts)
-  }
-}
-
 test "a steady leak within each day's tolerance shows over ten days" {
   since_march(line_camp(), () => {
-    post_line(bore: [65_000; 10])
+    post_steady(10, [("bore", 65_000), ("trunk", 60_000), ("taps", 60_000)])
     expect engineer().get("/losses?date={march(10)}").json_at("losses") == "[]"
 
     reply = period()
@@ -105,15 +92,17 @@ test "a difference that's just the allowance is balanced, either way" {
   )
 
   since_march(line_camp(), () => {
-    post_line(bore: [60_000, 60_000, last_bore])
+    post_march("bore", [60_000, 60_000, last_bore])
+    post_steady(10, [("trunk", 60_000), ("taps", 60_000)])
     expect rows(period(1, 3, "&percent=0")).has(row)
   })
 }
 
 test "a row's water includes each day's fall in storage, and its rule is the last day's" {
-  camp = camp_with_tank("station")
+  camp = Network { ..line_camp(), tanks: [tower_in("station")] }
   since_march(camp, () => {
-    post_line(bore: [55_010, 75_000, 65_000])
+    post_march("bore", [55_010, 75_000, 65_000])
+    post_steady(10, [("trunk", 60_000), ("taps", 60_000)])
     post_evenly("/tanks/tower/readings", "level_mm", "2026-03-01T00:00", 24h, [900, 700, 900, 900])
     stricter = Network { ..camp, loss_rule: LossRule { percent: 1, liters: 3_300, days: 1 } }
     put_network(march(3), stricter)
@@ -126,7 +115,7 @@ test "a row's water includes each day's fall in storage, and its rule is the las
 
 test "a meter that counts a little too little is suspected, and its zone isn't called leaky" {
   since_march(line_camp(), () => {
-    post_line(trunk: [56_000; 10])
+    post_steady(10, [("bore", 60_000), ("trunk", 56_000), ("taps", 60_000)])
     expect rows(period()) == ["station doubtful 40000 30000", "east surplus -40000 28000"]
     expect suspects(period()) == [`["trunk"]`, "[]"]
 
@@ -137,8 +126,8 @@ test "a meter that counts a little too little is suspected, and its zone isn't c
 }
 
 test "a meter into a zone with a silent tank is suspected" {
-  since_march(camp_with_tank("east"), () => {
-    post_line(trunk: [56_000; 10])
+  since_march(Network { ..line_camp(), tanks: [tower_in("east")] }, () => {
+    post_steady(10, [("bore", 60_000), ("trunk", 56_000), ("taps", 60_000)])
     reply = period()
     expect rows(reply) == ["station doubtful 40000 30000", "east unknown 0 0"]
     expect suspects(reply) == [`["trunk"]`, "[]"]
@@ -152,18 +141,19 @@ test "a meter into a zone with a silent tank is suspected" {
 test "a meter is suspect only if the water to spare beyond it brings a row within its allowance" {
   (last_taps, verdict) = each((57_000, "doubtful"), (56_999, "loss"))
   since_march(line_camp(), () => {
-    post_line(trunk: [56_000; 10], taps: List.filled(9, 57_000) + [last_taps])
+    post_steady(10, [("bore", 60_000), ("trunk", 56_000)])
+    post_march("taps", List.filled(9, 57_000) + [last_taps])
     expect rows(period())[0] == "station {verdict} 40000 30000"
   })
 }
 
 test "a meter into a leaking zone isn't suspected for the days when it counted nothing" {
   (counted, listed) = each((0, "[]"), (1, `["back"]`))
-  var camp = camp_with_tank("east")
+  var camp = Network { ..line_camp(), tanks: [tower_in("east")] }
   camp.meters[1].to = "d1"
   camp.meters.push(Meter { id: "back", from: "east", to: "station" })
   since_march(camp, () => {
-    post_line(bore: [65_000; 10])
+    post_steady(10, [("bore", 65_000), ("trunk", 60_000), ("taps", 60_000)])
     post_march("back", [counted; 10])
     expect suspects(period())[0] == listed
   })
@@ -171,7 +161,8 @@ test "a meter into a leaking zone isn't suspected for the days when it counted n
 
 test "a day on which the inlet undercounts leaves a leak in doubt, until the fault is reported" {
   since_march(line_camp(), () => {
-    post_line(bore: List.filled(4, 65_000) + [30_000] + List.filled(5, 65_000))
+    post_march("bore", List.filled(4, 65_000) + [30_000] + List.filled(5, 65_000))
+    post_steady(10, [("trunk", 60_000), ("taps", 60_000)])
     expect rows(period())[0] == "station doubtful 45000 29250"
     expect day_counts(period(), 0) == "9 0 1 0" and suspects(period())[0] == "[]"
     expect period().int_at("areas.0.surplus_liters") == 30_000
@@ -186,7 +177,7 @@ test "a day on which the inlet undercounts leaves a leak in doubt, until the fau
 
 test "zones that were merged on some days have a row of their own for those" {
   since_march(line_camp(), () => {
-    post_line(bore: [65_000; 10])
+    post_steady(10, [("bore", 65_000), ("trunk", 60_000), ("taps", 60_000)])
     report_fault("trunk", march(9), march(10))
     expect rows(period())[1] == "east+station unknown 10000 6500"
 
@@ -201,10 +192,9 @@ test "zones that were merged on some days have a row of their own for those" {
 
 test "losses add up though sound days part them, and a row names the idle meters of its loss days" {
   since_march(line_camp(), () => {
-    post_line(
-      bore: List.filled_by(10, at => if at + 1 is 3 | 6 | 9 { 60_000 } else { 90_000 }),
-      taps: usual[..3] + [0, 0] + usual[5..],
-    )
+    post_march("bore", List.filled_by(10, at => if at + 1 is 3 | 6 | 9 { 60_000 } else { 90_000 }))
+    post_march("trunk", [60_000; 10])
+    post_march("taps", List.filled_by(10, at => if at + 1 is 4 | 5 { 0 } else { 60_000 }))
 
     reply = period()
     expect rows(reply) == ["station loss 210000 40500", "east loss 120000 30000"]
@@ -221,11 +211,9 @@ fn district_ids(reply: Reply) -> List<Text> {
 
 test "a district's days each go by their own network, and only measured ones are averaged" {
   since_march(line_camp(), () => {
-    post_line(
-      bore: [60_000, 100_000, 60_000, 60_000, 75_000],
-      trunk: [60_000, 100_000, 60_000, 60_000, 60_000],
-      taps: [60_000, 100_000, 60_000, 90_000, 60_000],
-    )
+    post_march("bore", [60_000, 100_000, 60_000, 60_000, 75_000])
+    post_march("trunk", [60_000, 100_000, 60_000, 60_000, 60_000])
+    post_march("taps", [60_000, 100_000, 60_000, 90_000, 60_000])
 
     report_fault("taps", march(3), march(3))
     var grown = line_camp()
@@ -265,7 +253,7 @@ test "a district's days each go by their own network, and only measured ones are
 
 test "a day that's short even with its doubtful liters lacks only what they leave" {
   since_march(line_camp(), () => {
-    post_line(bore: [40_000], trunk: [40_000])
+    post_steady(1, [("bore", 40_000), ("trunk", 40_000), ("taps", 60_000)])
     fields = ["doubtful_liters", "days_below", "shortfall_liters", "days_measured"]
     expect figures(period(1, 1), "districts.0", fields) == "20000 1 10000 0"
   })
@@ -278,14 +266,15 @@ test "districts go by their days below target, then their unknown days, then the
   camp.meters =
     ["met-2", "met-10", "silent"].map(id => Meter { id: Id(id), from: "well", to: Id(id) })
   since_march(camp, () => {
-    for meter in ["met-2", "met-10"] { post_march(meter, usual) }
+    post_steady(10, [("met-2", 60_000), ("met-10", 60_000)])
     expect district_ids(period()) == ["d1", "silent", "met-10", "met-2"]
   })
 }
 
 test "a load that's on the road as a period ends isn't lost, and hasn't arrived" {
   since_march(line_camp(), () => {
-    post_line(bore: usual[..9] + [68_000, 60_000], trunk: [60_000; 11], taps: [60_000; 11])
+    post_march("bore", List.filled(9, 60_000) + [68_000, 60_000])
+    post_steady(11, [("trunk", 60_000), ("taps", 60_000)])
     post_truck("t-1", "station", "d1", 8_000, march(11), loaded_on: march(10))
 
     fields = ["supply_liters", "on_trucks_change_liters", "unexplained_liters"]

@@ -1,9 +1,9 @@
 import server/scenarios
-import /src/fixtures { line_camp, march, put_readings, readings_of, small_camp_json }
-import /src/network { LossRule, Meter, Network, Percent, SensorKind, Tank }
+import /src/fixtures { line_camp, march, put_readings, readings_of, small_camp_json, tower_in }
+import /src/network { LossRule, Meter, Network, Percent, SensorKind }
 import /src/scenes {
-  area_summary, engineer, post_days, post_daily_flows, post_march, post_truck, report_fault,
-  since_march, with_small_camp,
+  area_summary, engineer, post_days, post_daily_flows, post_march, post_steady, post_truck,
+  report_fault, since_march, with_small_camp,
 }
 
 with scenarios
@@ -151,7 +151,7 @@ test "a shortfall of over a year says that it was cut off" {
 
 test "a meter that's swapped for one with a higher total doesn't end a shortfall" {
   since_march(line_camp(), () => {
-    for meter in ["bore", "trunk"] { post_march(meter, [60_000; 4]) }
+    post_steady(4, [("bore", 60_000), ("trunk", 60_000)])
     post_march("taps", [60_000, 60_000, 9_060_000, 60_000])
 
     third = district_views("2026-03-03")[0]
@@ -165,13 +165,6 @@ test "a meter that's swapped for one with a higher total doesn't end a shortfall
   })
 }
 
-// Takes what the line camp's meters counted on 2026-03-01.
-fn post_first_day(bore: Int, trunk: Int, taps: Int) {
-  for (meter, liters) in [("bore", bore), ("trunk", trunk), ("taps", taps)] {
-    post_march(meter, [liters])
-  }
-}
-
 // Each district's standing and doubtful liters on that day.
 fn doubts() -> Text {
   district_views("2026-03-01")
@@ -182,7 +175,7 @@ fn doubts() -> Text {
 
 test "a district meets its target only once trucks make up for its doubtful liters" {
   since_march(line_camp(), () => {
-    post_first_day(60_000, 60_000, 80_000)
+    post_steady(1, [("bore", 60_000), ("trunk", 60_000), ("taps", 80_000)])
     expect doubts() == "d1 unknown 20000"
     expect district_views("2026-03-01")[0].liters_per_person == 40.0
 
@@ -195,7 +188,7 @@ test "a district meets its target only once trucks make up for its doubtful lite
 
 test "trucked liters aren't doubtful, even from a zone with a surplus" {
   since_march(line_camp(), () => {
-    post_first_day(0, 0, 1_000)
+    post_steady(1, [("bore", 0), ("trunk", 0), ("taps", 1_000)])
     post_truck("from-east", "east", "d1", 70_000, march(1))
     expect doubts() == "d1 met 1000"
   })
@@ -203,7 +196,7 @@ test "trucked liters aren't doubtful, even from a zone with a surplus" {
 
 test "an overcount within the loss rule's tolerance raises no doubt" {
   since_march(line_camp(), () => {
-    post_first_day(66_000, 66_000, 72_000)
+    post_steady(1, [("bore", 66_000), ("trunk", 66_000), ("taps", 72_000)])
     expect area_summary("2026-03-01") == "station balanced 0, east balanced -6000"
     expect doubts() == "d1 met 0"
   })
@@ -211,14 +204,14 @@ test "an overcount within the loss rule's tolerance raises no doubt" {
 
 test "a district that's short even with its doubtful liters is below its target" {
   since_march(line_camp(), () => {
-    post_first_day(40_000, 40_000, 60_000)
+    post_steady(1, [("bore", 40_000), ("trunk", 40_000), ("taps", 60_000)])
     expect doubts() == "d1 below 20000"
   })
 }
 
 test "a surplus further upstream raises no doubt" {
   since_march(line_camp(), () => {
-    post_first_day(0, 80_000, 80_000)
+    post_steady(1, [("bore", 0), ("trunk", 80_000), ("taps", 80_000)])
     expect area_summary("2026-03-01") == "station surplus -80000, east balanced 0"
     expect doubts() == "d1 met 0"
   })
@@ -229,7 +222,7 @@ test "a surplus is held against each district that its area feeds" {
   camp.districts.push(District { id: "d2", population: 100 })
   camp.meters.push(Meter { id: "taps-2", from: "east", to: "d2" })
   since_march(camp, () => {
-    post_first_day(85_000, 85_000, 100_000)
+    post_steady(1, [("bore", 85_000), ("trunk", 85_000), ("taps", 100_000)])
     post_march("taps-2", [5_000])
     expect doubts() == "d1 met 20000, d2 unknown 5000"
   })
@@ -242,7 +235,7 @@ test "a silent meter beyond a closed valve doesn't make a short district look we
   camp.meters.push(Meter { id: "valve", from: "east", to: "far" })
   camp.meters.push(Meter { id: "silent", from: "far", to: "hospital" })
   since_march(camp, () => {
-    post_first_day(60_000, 60_000, 9_060_000)
+    post_steady(1, [("bore", 60_000), ("trunk", 60_000), ("taps", 9_060_000)])
     post_march("valve", [0])
     expect doubts() == "d1 unknown 9000000"
   })
@@ -257,7 +250,7 @@ type Taps = List<Tap> where it.size <= 8
 
 // The zones are in a row. Nothing leaks, and no difference is tolerated. No water flows on
 // 2027-02-10, and the taps run on the 11th.
-fn camp_with(taps: [Tap], needs: [Need; 2], silent_inlet: ZoneNumber?) -> State {
+fn state_with_taps(taps: [Tap], needs: [Need; 2], silent_inlet: ZoneNumber?) -> State {
   var counts = List<(Meter, Int)>()
   for zone in 0..3 {
     from = if zone == 0 { "well" } else { "zone-{zone - 1}" }
@@ -296,7 +289,7 @@ test "meters that count too much never make a short district look well supplied"
   needs: [Need; 2],
   silent_inlet: ZoneNumber?,
 ) {
-  state = camp_with(taps, needs, silent_inlet)
+  state = state_with_taps(taps, needs, silent_inlet)
   report = district_report(state, fixtures.date("2027-02-11"), truck_liters: 8_000)
   for number, need in needs {
     view =
@@ -329,7 +322,7 @@ test "the size of the truck changes nothing but the counts of loads" (
   silent_inlet: ZoneNumber?,
   truck_liters: Load,
 ) {
-  (state, day) = (camp_with(taps, needs, silent_inlet), fixtures.date("2027-02-11"))
+  (state, day) = (state_with_taps(taps, needs, silent_inlet), fixtures.date("2027-02-11"))
   expect district_report(state, day, truck_liters).without_loads()
     == district_report(state, day, truck_liters: 1).without_loads()
 }
@@ -398,10 +391,7 @@ test "a leak is reported on its third day, though the meters on its two sides fa
   camp.zones.push("far")
   camp.meters.push(Meter { id: "spur", from: "east", to: "far" })
   since_march(camp, () => {
-    for (meter, liters) in [("bore", 100_000), ("trunk", 100_000), ("taps", 80_000), ("spur", 0)] {
-      post_march(meter, [liters; 3])
-    }
-
+    post_steady(3, [("bore", 100_000), ("trunk", 100_000), ("taps", 80_000), ("spur", 0)])
     for (meter, day) in [("trunk", 1), ("spur", 2), ("trunk", 3)] {
       report_fault(meter, march(day), march(day))
     }
@@ -417,10 +407,7 @@ test "a loss doesn't name an idle meter that lies inside it" {
   var camp = line_camp()
   camp.meters.push(Meter { id: "bypass", from: "station", to: "east" })
   since_march(camp, () => {
-    for (meter, liters) in [("bore", 100_000), ("bypass", 0), ("taps", 0)] {
-      post_march(meter, [liters; 3])
-    }
-
+    post_steady(3, [("bore", 100_000), ("bypass", 0), ("taps", 0)])
     expect loss_views("date=2026-03-03")[0].idle_meters == ["taps"]
   })
 }
@@ -439,7 +426,7 @@ fn loss_summary(day: Str) -> Text {
 // The station leaks for six days, and its inlet sticks during the fourth and the fifth.
 fn post_stuck_inlet() {
   post_march("bore", [90_000, 90_000, 90_000, 30_000, 0, 90_000, 60_000])
-  for meter in ["trunk", "taps"] { post_march(meter, [60_000; 7]) }
+  post_steady(7, [("trunk", 60_000), ("taps", 60_000)])
 }
 
 test "a stuck inlet meter doesn't clear a leak" {
@@ -499,7 +486,7 @@ type LeanDays = List<LeanDay> where 1 <= it.size <= 6
 
 test "a run of losses ends only on a day that had enough water to show one" (days: LeanDays) {
   var camp = one_zone_camp(), state = State(), run = 0, came = 0, left = 0, level = 4_000
-  camp.tanks = [Tank { ..fixtures.small_camp().tanks[0], zone: "east" }]
+  camp.tanks = [tower_in("east")]
   for (kind, id, value) in [
     (SensorKind.meter, "bore", 0),
     (:meter, "taps", 0),
@@ -549,12 +536,9 @@ fn named_meters() -> Text {
 test "a loss names the meter between it and a zone with a silent tank" {
   (silent, trunk, blamed) = each(("east", 30_000, "station"), ("station", 90_000, "east"))
   var camp = line_camp()
-  camp.tanks = [Tank { ..fixtures.small_camp().tanks[0], zone: silent }]
+  camp.tanks = [tower_in(silent)]
   since_march(camp, () => {
-    for (meter, liters) in [("bore", 60_000), ("trunk", trunk), ("taps", 60_000)] {
-      post_march(meter, [liters; 3])
-    }
-
+    post_steady(3, [("bore", 60_000), ("trunk", trunk), ("taps", 60_000)])
     expect named_meters() == "[\"{blamed}\"] 90000 [] [\"trunk\"]"
   })
 }
@@ -565,9 +549,7 @@ test "a loss names the meter from a large zone that has as much water to spare" 
   camp.outlets = ["hospital"]
   camp.meters.push(Meter { id: "ward", from: "station", to: "hospital" })
   since_march(camp, () => {
-    counts = [("bore", 600_000), ("trunk", 30_000), ("taps", 24_000), ("ward", to_outlet)]
-    for (meter, liters) in counts { post_march(meter, [liters; 3]) }
-
+    post_steady(3, [("bore", 600_000), ("trunk", 30_000), ("taps", 24_000), ("ward", to_outlet)])
     expect named_meters() == `["east"] 18000 [] ` + unchecked
   })
 }
@@ -580,14 +562,12 @@ test "where nothing leaks, a loss names the meter between zones that miscounted"
 ) {
   wrong = Id(each("inlet-1", "inlet-2"))
   day = fixtures.date("2027-02-11")
-  var state = camp_with(taps, [1, 1], silent_inlet: if wrong == "inlet-1" { 1 } else { 2 })
+  var state = state_with_taps(taps, [1, 1], silent_inlet: if wrong == "inlet-1" { 1 } else { 2 })
   put_readings(edit state, :meter, wrong, readings_of([(1440, 0), (2880, counted)]))
 
   var camp = state.network_on(day) else panic("no network")
   camp.loss_rule = LossRule { percent, liters: 0, days: 1 }
-  if silent_tank is some(zone) {
-    camp.tanks = [Tank { ..fixtures.small_camp().tanks[0], zone: "zone-{zone}" }]
-  }
+  if silent_tank is some(zone) { camp.tanks = [tower_in("zone-{zone}")] }
 
   state.networks.put(day, camp)
   for view in loss_report(state, day, 1).losses { expect view.unchecked_meters.has(wrong) }
@@ -599,10 +579,8 @@ test "an idle meter out of a loss can be unchecked too, but not an idle one into
   camp.meters.push(Meter { id: "bore-2", from: "well", to: "east" })
   camp.meters.push(Meter { id: "bypass", from: "station", to: "east" })
   since_march(camp, () => {
-    for meter in ["trunk", "back"] { post_march(meter, [0; 3]) }
-    counts = [("bore", 7_000), ("bypass", 1_000), ("bore-2", 600_000), ("taps", 613_000)]
-    for (meter, liters) in counts { post_march(meter, [liters; 3]) }
-
+    post_steady(3, [("trunk", 0), ("back", 0)])
+    post_steady(3, [("bore", 7_000), ("bypass", 1_000), ("bore-2", 600_000), ("taps", 613_000)])
     expect named_meters() == `["station"] 18000 ["trunk"] ["trunk","bypass"]`
 
     // Every meter is silent by now, and the list goes by the loss's last day.
