@@ -3,7 +3,7 @@ part of reports
 
 type DayCount = Int where 1 <= it <= max_days
 
-data Period is http.Query { date: Day?, days: DayCount = 30 }
+data LossQuery is http.Query { date: Day?, days: DayCount = 30 }
 data LossReport is Json { date: time.Date, losses: List<LossView>, unjudged_zones: List<Id> }
 
 data LossView {
@@ -16,10 +16,10 @@ data LossView {
   unchecked_meters: List<Id>,
 }
 
-fn show_losses(_: Reader, request: Request, period: Period) -> LossReport {
-  refusals.check_names(request, period)
-  day = report_day(period.date)
-  database.read(request, state => loss_report(state, day, period.days))
+fn show_losses(_: Reader, request: Request, wanted: LossQuery) -> LossReport {
+  refusals.check_names(request, wanted)
+  day = report_day(wanted.date)
+  database.read(request, state => loss_report(state, day, wanted.days))
 }
 
 fn loss_report(state: State, date: time.Date, day_count: DayCount) -> LossReport {

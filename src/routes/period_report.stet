@@ -1,7 +1,7 @@
 // A week, a month or any other run of days, added up from what the daily reports say.
 part of reports
 
-data Between is http.Query { from: Day, to: Day, percent: Percent = 5 }
+data PeriodQuery is http.Query { from: Day, to: Day, percent: Percent = 5 }
 
 data PeriodReport is Json {
   from: time.Date,
@@ -21,9 +21,9 @@ data CampTotal {
   days_incomplete: Int,
 }
 
-fn show_period(_: Reader, request: Request, wanted: Between) -> PeriodReport {
+fn show_period(_: Reader, request: Request, wanted: PeriodQuery) -> PeriodReport {
   refusals.check_names(request, wanted)
-  Between { from, to, percent } = wanted
+  PeriodQuery { from, to, percent } = wanted
   if to >= calendar.day_of(Clock.now()) {
     fail refusals.invalid("to", "must be a day that has ended")
   }
