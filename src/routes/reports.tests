@@ -1,5 +1,6 @@
 import server/scenarios
 import /src/fixtures { line_camp, march, put_readings, readings_of, small_camp_json, tower_in }
+import /src/made_up_taps { Taps, ZoneNumber, state_with_taps }
 import /src/network { LossRule, Meter, Network, Percent, SensorKind }
 import /src/scenes {
   area_summary, engineer, post_days, post_daily_flows, post_march, post_steady, post_truck,
@@ -80,251 +81,6 @@ test "a meter that keeps posting the same total doesn't put a loss on the zone b
     expect engineer().get("/balance?date=2027-02-20").text_at("meters.1.failure")
       == "possibly_stuck"
   })
-}
-
-fn district_views(day: Str) -> List<DistrictView> {
-  json.decode<DistrictReport>(engineer().get("/districts?date={day}").body).districts
-}
-
-test "the district that has been short for longest comes first" {
-  with_small_camp(() => {
-    post_days([
-      [110_000, 70_000, 30_000, 70_000],
-      [90_000, 50_000, 40_000, 50_000],
-      [100_000, 60_000, 40_000, 60_000],
-    ])
-    post_truck("top-up", "station", "district-1", 5_000, fixtures.date("2027-02-20"))
-
-    expect district_views("2027-02-22")[0] == DistrictView {
-      id: "district-2",
-      population: 2000,
-      piped_liters: 60_000,
-      trucked_liters: 0,
-      doubtful_liters: 0,
-      is_complete: true,
-      percent_of_supply: 60.0,
-      liters_per_person: 30.0,
-      target_liters_per_person: 35,
-      hours_of_supply: 4.0,
-      standing: :below,
-      consecutive_days_below_target: 2,
-      days_unknown: 0,
-      may_be_longer: false,
-      needed_liters: 10_000,
-      needed_loads: 2,
-    }
-
-    expect district_views("2027-02-20").all(view => view.standing is :met)
-  })
-}
-
-test "a meter that goes silent neither ends a shortfall nor adds to it" {
-  with_small_camp(() => {
-    post_days(List.filled(2, [90_000, 50_000, 40_000, 50_000]))
-    view = district_views("2027-02-24")[0]
-    expect view.standing == :unknown and not view.is_complete
-    expect view.hours_of_supply is none and view.percent_of_supply is none
-    expect (view.consecutive_days_below_target, view.days_unknown) == (2, 3)
-  })
-}
-
-test "new arrivals don't change the days before they came" {
-  with_small_camp(() => {
-    post_days(List.filled(3, [110_000, 70_000, 40_000, 70_000]))
-    grown = small_camp_json.replace(`"population": 1000`, `"population": 1600`)
-    expect engineer().put("/networks/2027-02-22", grown).status() == 204
-    view = district_views("2027-02-22")[0]
-    expect view.liters_per_person == 25.0 and view.consecutive_days_below_target == 1
-  })
-}
-
-test "a shortfall of over a year says that it was cut off" {
-  with_small_camp(() => {
-    unserved = `{"sources":[],"zones":[],"meters":[],"districts":[{"id":"far","population":9}]}`
-    expect engineer().put("/networks/2026-01-01", unserved).status() == 204
-    for (day, expected) in [("2026-12-31", (365, false)), ("2027-01-31", (366, true))] {
-      view = district_views(day)[0]
-      expect (view.consecutive_days_below_target, view.may_be_longer) == expected
-    }
-  })
-}
-
-test "a meter that's swapped for one with a higher total doesn't end a shortfall" {
-  since_march(line_camp(), () => {
-    post_steady(4, [("bore", 60_000), ("trunk", 60_000)])
-    post_march("taps", [60_000, 60_000, 9_060_000, 60_000])
-
-    third = district_views("2026-03-03")[0]
-    expect third.standing == :unknown and third.doubtful_liters == 9_000_000
-    expect third.piped_liters == 9_060_000 and third.is_complete
-    expect (third.consecutive_days_below_target, third.days_unknown) == (2, 1)
-
-    fourth = district_views("2026-03-04")[0]
-    expect fourth.standing == :below and fourth.doubtful_liters == 0
-    expect (fourth.consecutive_days_below_target, fourth.days_unknown) == (3, 1)
-  })
-}
-
-// Each district's standing and doubtful liters on that day.
-fn doubts() -> Text {
-  district_views("2026-03-01")
-    .sorted_by(view => copy view.id)
-    .map(view => "{view.id} {view.standing.name} {view.doubtful_liters}")
-    .join(", ")
-}
-
-test "a district meets its target only once trucks make up for its doubtful liters" {
-  since_march(line_camp(), () => {
-    post_steady(1, [("bore", 60_000), ("trunk", 60_000), ("taps", 80_000)])
-    expect doubts() == "d1 unknown 20000"
-    expect district_views("2026-03-01")[0].liters_per_person == 40.0
-
-    post_truck("nearly", "well", "d1", 9_999, march(1))
-    expect doubts() == "d1 unknown 20000"
-    post_truck("enough", "well", "d1", 1, march(1))
-    expect doubts() == "d1 met 20000"
-  })
-}
-
-test "trucked liters aren't doubtful, even from a zone with a surplus" {
-  since_march(line_camp(), () => {
-    post_steady(1, [("bore", 0), ("trunk", 0), ("taps", 1_000)])
-    post_truck("from-east", "east", "d1", 70_000, march(1))
-    expect doubts() == "d1 met 1000"
-  })
-}
-
-test "an overcount within the loss rule's tolerance raises no doubt" {
-  since_march(line_camp(), () => {
-    post_steady(1, [("bore", 66_000), ("trunk", 66_000), ("taps", 72_000)])
-    expect area_summary("2026-03-01") == "station balanced 0, east balanced -6000"
-    expect doubts() == "d1 met 0"
-  })
-}
-
-test "a district that's short even with its doubtful liters is below its target" {
-  since_march(line_camp(), () => {
-    post_steady(1, [("bore", 40_000), ("trunk", 40_000), ("taps", 60_000)])
-    expect doubts() == "d1 below 20000"
-  })
-}
-
-test "a surplus further upstream raises no doubt" {
-  since_march(line_camp(), () => {
-    post_steady(1, [("bore", 0), ("trunk", 80_000), ("taps", 80_000)])
-    expect area_summary("2026-03-01") == "station surplus -80000, east balanced 0"
-    expect doubts() == "d1 met 0"
-  })
-}
-
-test "a surplus is held against each district that its area feeds" {
-  var camp = line_camp()
-  camp.districts.push(District { id: "d2", population: 100 })
-  camp.meters.push(Meter { id: "taps-2", from: "east", to: "d2" })
-  since_march(camp, () => {
-    post_steady(1, [("bore", 85_000), ("trunk", 85_000), ("taps", 100_000)])
-    post_march("taps-2", [5_000])
-    expect doubts() == "d1 met 20000, d2 unknown 5000"
-  })
-}
-
-test "a silent meter beyond a closed valve doesn't make a short district look well supplied" {
-  var camp = line_camp()
-  camp.zones.push("far")
-  camp.outlets = ["hospital"]
-  camp.meters.push(Meter { id: "valve", from: "east", to: "far" })
-  camp.meters.push(Meter { id: "silent", from: "far", to: "hospital" })
-  since_march(camp, () => {
-    post_steady(1, [("bore", 60_000), ("trunk", 60_000), ("taps", 9_060_000)])
-    post_march("valve", [0])
-    expect doubts() == "d1 unknown 9000000"
-  })
-}
-
-// The next test makes up what really reached each district, and how much more its meters counted.
-type ZoneNumber = Int where 0 <= it < 3
-type DistrictNumber = Int where 0 <= it < 2
-type Need = Int where 1 <= it <= 300
-data Tap { zone: ZoneNumber, district: DistrictNumber, liters: u8, overcount: u8 }
-type Taps = List<Tap> where it.size <= 8
-
-// The zones are in a row. Nothing leaks, and no difference is tolerated. No water flows on
-// 2027-02-10, and the taps run on the 11th.
-fn state_with_taps(taps: [Tap], needs: [Need; 2], silent_inlet: ZoneNumber?) -> State {
-  var counts = List<(Meter, Int)>()
-  for zone in 0..3 {
-    from = if zone == 0 { "well" } else { "zone-{zone - 1}" }
-    passed = taps.filter(tap => tap.zone >= zone).sum(tap => Int(tap.liters))
-    counts.push((Meter { id: "inlet-{zone}", from, to: "zone-{zone}" }, passed))
-  }
-
-  for at, tap in taps {
-    meter = Meter { id: "tap-{at}", from: "zone-{tap.zone}", to: "district-{tap.district}" }
-    counts.push((meter, Int(tap.liters) + tap.overcount))
-  }
-
-  var state = State()
-  state.networks.put(fixtures.date("2027-02-10"), Network {
-    sources: ["well"],
-    zones: ["zone-0", "zone-1", "zone-2"],
-    districts: List.filled_by(2, at => {
-      District { id: "district-{at}", population: needs[at], target_liters_per_person: 1 }
-    }),
-    meters: counts.map(((meter, _)) => copy meter),
-    loss_rule: LossRule { percent: 0, liters: 0 },
-  })
-
-  for (meter, liters) in counts {
-    // The first inlet always posts, since no area is judged if a meter on its edge has failed.
-    if silent_inlet is some(zone) and zone > 0 and meter.id == "inlet-{zone}" { continue }
-
-    put_readings(edit state, :meter, meter.id, readings_of([(0, 0), (1440, 0), (2880, liters)]))
-  }
-
-  state
-}
-
-test "meters that count too much never make a short district look well supplied" (
-  taps: Taps,
-  needs: [Need; 2],
-  silent_inlet: ZoneNumber?,
-) {
-  state = state_with_taps(taps, needs, silent_inlet)
-  report = district_report(state, fixtures.date("2027-02-11"), truck_liters: 8_000)
-  for number, need in needs {
-    view =
-      report.districts.first_where(each => each.id == "district-{number}") else panic("no view")
-    own = taps.filter(tap => tap.district == number)
-    received = own.sum(tap => Int(tap.liters))
-    if received < need {
-      expect view.standing is not :met and view.needed_liters != 0
-      expect view.consecutive_days_below_target + view.days_unknown == 2
-    }
-
-    if view.needed_liters is some(liters) { expect liters <= max(need - received, 0) }
-
-    // Nor is it called short unless its own meters say so, or doubted by more than was overcounted.
-    expect (view.standing is :below) == (received + own.sum(tap => Int(tap.overcount)) < need)
-    if view.piped_liters - taps.sum(tap => Int(tap.overcount)) >= need {
-      expect view.standing is :met
-    }
-  }
-}
-
-fn DistrictReport.without_loads(self) -> DistrictReport {
-  views = @districts.map(view => DistrictView { ..view, needed_loads: none })
-  DistrictReport { ..self, needed_loads: 0, districts: views }
-}
-
-test "the size of the truck changes nothing but the counts of loads" (
-  taps: Taps,
-  needs: [Need; 2],
-  silent_inlet: ZoneNumber?,
-  truck_liters: Load,
-) {
-  (state, day) = (state_with_taps(taps, needs, silent_inlet), fixtures.date("2027-02-11"))
-  expect district_report(state, day, truck_liters).without_loads()
-    == district_report(state, day, truck_liters: 1).without_loads()
 }
 
 fn loss_views(query: Str) -> List<LossView> {
