@@ -56,6 +56,16 @@ pub fn line_camp() -> Network {
   }
 }
 
+//   well --bore--> station --trunk--> east --taps-1--> d1
+//                     '--taps-2--> d2
+pub fn forked_camp() -> Network {
+  var camp = line_camp()
+  camp.districts.push(District { id: "d2", population: 2000 })
+  camp.meters[2].id = "taps-1"
+  camp.meters.push(Meter { id: "taps-2", from: "station", to: "d2" })
+  camp
+}
+
 // Takes the liters that bore, trunk, taps-1 and taps-2 counted, with none for a silent one.
 pub fn small_survey(counts: [Liters?]) -> Survey {
   network = small_camp()

@@ -125,3 +125,13 @@ pub fn area_summary(day: Str) -> Text {
 
   lines.join(", ")
 }
+
+// Each row of /period for the first 30 days of March, with its unexplained and surplus liters.
+pub fn month_rows() -> List<Text> {
+  reply = engineer().get("/period?from=2026-03-01&to=2026-03-30")
+  json.parse(reply.body).at("areas").items().map(row => {
+    zones = row.at("zones").decode<List<Text>>().join("+")
+    liters = "{row.at("unexplained_liters").int()} {row.at("surplus_liters").int()}"
+    "{zones} {row.at("verdict").text()} {liters}"
+  })
+}
