@@ -1,11 +1,10 @@
-// Scenes for /period.
-import json
+// Scenes for /period. miscounted_week.tests compares it with a plain sum of the daily reports.
 import server/scenarios { Reply }
-import /src/fixtures { line_camp, march, tower_in }
-import /src/network { District, Id, LossRule, Meter, Network }
+import /src/fixtures { forked_camp, line_camp, march, tower_in }
+import /src/network { LossRule, Meter, Network }
 import /src/scenes {
-  engineer, key_holder, post_evenly, post_march, post_steady, post_truck, put_network, report_fault,
-  since_march,
+  engineer, key_holder, month_rows, post_evenly, post_march, post_steady, post_truck, put_network,
+  report_fault, since_march,
 }
 
 with scenarios
@@ -172,6 +171,18 @@ test "a day on which the inlet undercounts leaves a leak in doubt, until the fau
     expect day_counts(period(), 0) == "9 0 0 1"
     expect period().int_at("areas.0.surplus_liters") == 0
     expect figures(period(), "camp", ["supply_liters", "days_incomplete"]) == "585000 1"
+  })
+}
+
+test "a stuck tank gauge behind a valve that's often closed makes its row doubtful" {
+  camp = Network { ..forked_camp(), tanks: [tower_in("east")] }
+  since_march(camp, () => {
+    filled = List.filled_by(30, day => if day % 3 == 0 { 150_000 } else { 0 })
+    post_march("bore", filled.map(liters => 400_000 + liters))
+    post_march("trunk", filled)
+    post_steady(30, [("taps-2", 400_000), ("taps-1", 50_000)])
+    post_evenly("/tanks/tower/readings", "level_mm", "2026-03-01T00:00", 24h, [1_000; 31])
+    expect month_rows() == ["east doubtful 1000000 1000000", "station balanced 0 0"]
   })
 }
 
