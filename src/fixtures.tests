@@ -66,6 +66,21 @@ pub fn forked_camp() -> Network {
   camp
 }
 
+//   well --bore--> east --taps--> d1
+pub fn one_zone_camp() -> Network {
+  meters = [
+    Meter { id: "bore", from: "well", to: "east" },
+    Meter { id: "taps", from: "east", to: "d1" },
+  ]
+
+  Network { ..line_camp(), zones: ["east"], meters }
+}
+
+//   well --taps--> d1
+pub fn direct_camp() -> Network {
+  Network { ..line_camp(), zones: [], meters: [Meter { id: "taps", from: "well", to: "d1" }] }
+}
+
 // Takes the liters that bore, trunk, taps-1 and taps-2 counted, with none for a silent one.
 pub fn small_survey(counts: [Liters?]) -> Survey {
   network = small_camp()

@@ -107,6 +107,22 @@ test "a closed valve is believed unless the zone before it is missing half of th
   })
 }
 
+test "an idle meter from a source doesn't stop a closed valve from being believed" {
+  var camp = forked_camp()
+  camp.meters.push(Meter { id: "bore-2", from: "well", to: "east" })
+  camp.meters.push(Meter { id: "standby", from: "well", to: "station" })
+  since_march(camp, () => {
+    post_steady(1, [("bore", 400_000), ("standby", 0), ("taps-2", 400_000), ("trunk", 0)])
+    post_steady(1, [("bore-2", 40_000), ("taps-1", 70_000)])
+    expect failures() == ""
+    expect area_summary("2026-03-01") == "station balanced 0, east surplus -30000"
+
+    worst = engineer().get("/districts?date=2026-03-01")
+    expect (worst.text_at("districts.0.id"), worst.text_at("districts.0.standing"))
+      == ("d1", "unknown")
+  })
+}
+
 test "two stuck meters in a row are both failed, though the zone between them is missing nothing" {
   var camp = line_camp()
   camp.zones = ["station", "main", "east"]

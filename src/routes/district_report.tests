@@ -1,12 +1,12 @@
 // Scenes for /districts. shortfalls.tests has its runs of days against a plain count, and
 // pauses.tests its hours of supply.
 import server/scenarios { Reply }
-import /src/fixtures { line_camp, march, small_camp_json }
+import /src/fixtures { direct_camp, line_camp, march, one_zone_camp, small_camp_json, tower_in }
 import /src/made_up_taps { Need, Taps, ZoneNumber, state_with_taps }
 import /src/network { Meter, Network }
 import /src/scenes {
-  area_summary, engineer, post_days, post_march, post_steady, post_truck, put_network, report_fault,
-  since_march, with_small_camp,
+  area_summary, engineer, post_days, post_evenly, post_march, post_steady, post_truck, put_network,
+  report_fault, since_march, with_small_camp,
 }
 
 with scenarios
@@ -78,6 +78,29 @@ test "a shortfall of over a year says that it was cut off" {
   })
 }
 
+test "a share is of the day's new water, so it can be over 100% while a tank is drawn down" {
+  since_march(Network { ..one_zone_camp(), tanks: [tower_in("east")] }, () => {
+    post_steady(1, [("bore", 20_000), ("taps", 70_000)])
+    post_evenly("/tanks/tower/readings", "level_mm", "2026-03-01T00:00", 24h, [3_000, 2_000])
+    expect area_summary("2026-03-01") == "east balanced 0"
+
+    view = district_views("2026-03-01")[0]
+    expect view.standing == :met and view.percent_of_supply == some(350.0)
+  })
+}
+
+// README.md warns of this.
+test "readings that are missing around midnight, within the gap, can make a district short" {
+  since_march(direct_camp(), () => {
+    post_evenly("/meters/taps/readings", "total_liters", "2026-03-01T00:00", 20h, [0, 0])
+    post_evenly("/meters/taps/readings", "total_liters", "2026-03-02T02:00", 1h, [72_000])
+
+    view = district_views("2026-03-01")[0]
+    expect (view.piped_liters, view.is_complete, view.standing) == (48_000, true, :below)
+    expect (view.needed_liters, view.needed_loads) == (22_000, 3)
+  })
+}
+
 test "a meter that's swapped for one with a higher total doesn't end a shortfall" {
   since_march(line_camp(), () => {
     post_steady(4, [("bore", 60_000), ("trunk", 60_000)])
@@ -120,6 +143,19 @@ test "trucked liters aren't doubtful, even from a zone with a surplus" {
     post_steady(1, [("bore", 0), ("trunk", 0), ("taps", 1_000)])
     post_truck("from-east", "east", "d1", 70_000, march(1))
     expect doubts() == "d1 met 1000"
+  })
+}
+
+// README.md warns of this.
+test "a mistyped load can make a district met, though the zone that it left has a surplus" {
+  var camp = one_zone_camp()
+  camp.districts.push(District { id: "d2", population: 2_000 })
+  since_march(camp, () => {
+    post_steady(1, [("bore", 48_000), ("taps", 40_000)])
+    post_truck("mistyped", "east", "d2", 80_000, march(1))
+    expect area_summary("2026-03-01") == "east surplus -72000"
+    expect doubts() == "d1 below 40000, d2 met 0"
+    expect needed() == "d1 30000 4, d2 0 0, camp 4"
   })
 }
 

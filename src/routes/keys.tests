@@ -1,5 +1,5 @@
 import tasks
-import server/scenarios
+import server/scenarios { start }
 import /src/fixtures { small_camp_json }
 import /src/scenes { engineer, key_holder, with_small_camp }
 
@@ -15,6 +15,15 @@ test "a coordinator reads until the key is revoked, and changes nothing" {
     expect engineer().delete("/keys/omar").status() == 204
     expect omar.get("/networks").status() == 401
     expect engineer().delete("/keys/omar").status() == 404
+  })
+}
+
+test "a key outlasts the engineer who issued it" {
+  with_small_camp(() => {
+    omar = key_holder(`{"name":"omar","role":"coordinator"}`)
+    start(["ENGINEER_TOKENS=hana:another-engineers-long-token"])
+    expect omar.get("/networks").status() == 200
+    expect engineer().get("/networks").status() == 401
   })
 }
 

@@ -1,6 +1,8 @@
 // Scenes for /losses.
 import server/scenarios
-import /src/fixtures { forked_camp, line_camp, march, put_readings, readings_of, tower_in }
+import /src/fixtures {
+  forked_camp, line_camp, march, one_zone_camp, put_readings, readings_of, tower_in,
+}
 import /src/made_up_taps { Taps, ZoneNumber, state_with_taps }
 import /src/network { LossRule, Meter, Network, SensorKind }
 import /src/scenes {
@@ -145,16 +147,6 @@ test "a surplus that a leaking zone shares with its neighbor doesn't clear the l
     report_fault("trunk", march(4), march(4))
     expect loss_summary("2026-03-04") == "[station 3 90000 1-3] unjudged [station, east]"
   })
-}
-
-//   well --bore--> east --taps--> d1
-fn one_zone_camp() -> Network {
-  meters = [
-    Meter { id: "bore", from: "well", to: "east" },
-    Meter { id: "taps", from: "east", to: "d1" },
-  ]
-
-  Network { ..line_camp(), zones: ["east"], meters }
 }
 
 test "a leak is reported in a zone that's supplied on two days in three" {

@@ -146,6 +146,24 @@ test "a meter is suspect only if the water to spare beyond it brings a row withi
   })
 }
 
+test "a meter that a new network reverses is suspected for the days in both directions" {
+  (last_taps, verdict, listed) = each((61_000, "doubtful", `["trunk"]`), (60_999, "loss", "[]"))
+  var camp = forked_camp()
+  camp.meters.push(Meter { id: "bore-2", from: "well", to: "east" })
+  var reversed = copy camp
+  reversed.meters[1] = Meter { id: "trunk", from: "east", to: "station" }
+  since_march(camp, () => {
+    put_network(march(3), reversed)
+    post_march("trunk", [10_000; 4])
+    post_march("bore", [100_000, 100_000, 90_000, 90_000])
+    post_march("taps-2", [84_000, 84_000, 94_000, 94_000])
+    post_march("bore-2", [50_000, 50_000, 70_000, 70_000])
+    post_march("taps-1", [61_000, 61_000, 61_000, last_taps])
+    expect rows(period(1, 4))[0] == "station {verdict} 24000 20000"
+    expect suspects(period(1, 4))[0] == listed
+  })
+}
+
 test "a meter into a leaking zone isn't suspected for the days when it counted nothing" {
   (counted, listed) = each((0, "[]"), (1, `["back"]`))
   var camp = Network { ..line_camp(), tanks: [tower_in("east")] }
@@ -315,6 +333,7 @@ test "a period has 1 to 366 days that have ended, and a network on the first" {
       ("from={march(1)}", "to"),
       ("from={march(360)}&to={march(368)}", "to"),
       ("from={march(1)}&to=2999-12-31", "to"),
+      ("from=2999-12-31&to=2999-01-01", "to"),
       ("from={march(1)}&to={march(10)}&percent=101", "percent"),
       ("from={march(1)}&to={march(10)}&percent=-1", "percent"),
       ("from={march(1)}&to={march(10)}&percent=2.5", "percent"),

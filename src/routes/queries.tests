@@ -22,6 +22,17 @@ test "a misspelled query is refused, with its name" {
   })
 }
 
+test "a required name that's misspelled is reported as missing" {
+  since_march(line_camp(), () => {
+    reply = engineer().get("/period?form=2026-03-01&to=2026-03-01")
+    expect reply.status() == 400 and reply.text_at("field") == "from"
+  })
+}
+
+test "a route that takes no query ignores one" {
+  since_march(line_camp(), () => { expect engineer().get("/faults?x=1").status() == 200 })
+}
+
 test "a caller who may not ask is refused for that, and not for a misspelled query" {
   since_march(line_camp(), () => {
     driver = key_holder(`{"name":"sami","role":"driver"}`)

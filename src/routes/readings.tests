@@ -1,7 +1,7 @@
 import tasks
 import server/scenarios { Reply, TestClient, power_loss, start }
-import /src/fixtures { moment }
-import /src/scenes { engineer, key_holder, post_daily_flows, with_small_camp }
+import /src/fixtures { direct_camp, moment }
+import /src/scenes { engineer, key_holder, post_daily_flows, since_march, with_small_camp }
 
 with scenarios
 
@@ -39,6 +39,22 @@ test "a conflict refuses the whole batch, until an engineer removes the wrong re
     expect engineer().delete("/meters/bore/readings/2027-02-10T00:00:00+03:00").status() == 404
     expect post_bore([(60, 20), (0, 10)]).status() == 200
     expect stored_totals() == [10, 20]
+  })
+}
+
+test "a removed reading comes back if it's sent again" {
+  since_march(direct_camp(), () => {
+    (first, last) = (moment("2026-03-01T00:00"), moment("2026-03-02T00:00"))
+    readings = [Total { at: first, total_liters: 0 }, Total { at: last, total_liters: 600_000 }]
+    batch = json.encode(Totals { readings })
+    expect engineer().post("/meters/taps/readings", batch).status() == 200
+    expect engineer().delete("/meters/taps/readings/{last}").status() == 204
+    expect engineer().get("/districts?date=2026-03-01").text_at("districts.0.standing") == "unknown"
+
+    expect engineer().post("/meters/taps/readings", batch).body == `{"added":1,"repeated":1}`
+    report = engineer().get("/districts?date=2026-03-01")
+    expect report.text_at("districts.0.standing") == "met"
+    expect report.int_at("districts.0.piped_liters") == 600_000
   })
 }
 
