@@ -20,7 +20,7 @@ spec fn days_with(rows: Rows, zone: Id) -> Int {
   rows.entry_list().sum(row => if row.key.has(zone) { row.value.size } else { 0 })
 }
 
-pub fn add_day(edit rows: Rows, meters: [MeterDay], day: BalancedDay) {
+pub fn add_day(edit rows: Rows, day: BalancedDay) {
   // The day goes into one row for each area, so a zone that's in one area gets it just once.
   claim every zone: Id {
     days_with(rows, zone)
@@ -28,41 +28,41 @@ pub fn add_day(edit rows: Rows, meters: [MeterDay], day: BalancedDay) {
   }
 
   // With the claim on `largest_first`, this says that one wrong meter never makes a row a loss.
-  claim every wrong in meters {
+  claim every wrong in day.meters {
     every flowed: Int {
-      if is_only_fault(wrong, flowed, meters, day) and are_explained_by(old rows, wrong.id) {
+      if is_only_fault(wrong, flowed, day) and are_explained_by(old rows, wrong.id) {
         are_explained_by(rows, wrong.id)
       }
     }
   }
 
   for area in day.areas {
-    rows.get_or_insert(area.zones.sorted(), []).push(area_day(area, meters, day))
+    rows.get_or_insert(area.zones.sorted(), []).push(area_day(area, day))
   }
 }
 
-fn area_day(area: Area, meters: [MeterDay], day: BalancedDay) -> AreaDay {
+fn area_day(area: Area, day: BalancedDay) -> AreaDay {
   claim result.balance == area.balance and result.verdict == area.verdict
   claim every id: Id {
     spare_of(result.spares, id)
-      == meters.sum(meter => if meter.id == id { to_spare(meter, area, day) } else { 0 })
+      == day.meters.sum(meter => if meter.id == id { to_spare(meter, area, day) } else { 0 })
   }
 
-  claim every wrong in meters {
+  claim every wrong in day.meters {
     every flowed: Int {
-      if day.areas.has(area) and is_only_fault(wrong, flowed, meters, day) {
+      if day.areas.has(area) and is_only_fault(wrong, flowed, day) {
         result.is_explained_by(wrong.id)
       }
     }
   } by {
-    sum_of_one(meters, wrong, meter => to_spare(meter, area, day))
+    sum_of_one(day.meters, wrong, meter => to_spare(meter, area, day))
   }
 
   var spares = List<Spare>()
-  for at, meter in meters {
+  for at, meter in day.meters {
     invariant every id: Id {
       spare_of(spares, id)
-        == meters[..at].sum(done => if done.id == id { to_spare(done, area, day) } else { 0 })
+        == day.meters[..at].sum(done => if done.id == id { to_spare(done, area, day) } else { 0 })
     }
 
     if spare_beyond(meter, area, day) is some(liters) {
@@ -70,7 +70,7 @@ fn area_day(area: Area, meters: [MeterDay], day: BalancedDay) -> AreaDay {
     }
   }
 
-  idle_meters = if area.verdict is :loss { survey.idle_out_of(meters, area.zones) } else { [] }
+  idle_meters = if area.verdict is :loss { survey.idle_out_of(day.meters, area.zones) } else { [] }
   AreaDay { balance: area.balance, verdict: area.verdict, idle_meters, spares }
 }
 
@@ -272,11 +272,11 @@ fn allowance(judged: [AreaDay], percent: Percent, rule: LossRule) -> Int {
 
 // Whether nothing leaked on this day, and no meter but this one was wrong. All that's unexplained
 // is then what it counted beyond what flowed. If it failed, its two zones are in one area.
-spec fn is_only_fault(wrong: MeterDay, flowed: Int, meters: [MeterDay], day: BalancedDay) -> Bool {
+spec fn is_only_fault(wrong: MeterDay, flowed: Int, day: BalancedDay) -> Bool {
   error = wrong.counted() - flowed
   wrong.joins_zones()
     and flowed >= 0
-    and meters.count(meter => meter.id == wrong.id) == 1
+    and day.meters.count(meter => meter.id == wrong.id) == 1
     and every area in day.areas {
       (leads_in, leads_out) =
         (enters(wrong.from, wrong.to, area.zones), enters(wrong.to, wrong.from, area.zones))

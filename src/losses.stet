@@ -2,10 +2,14 @@
 import time
 import ./areas { Area }
 import ./network { Id }
+import ./survey { MeterDay }
 
+// One day's areas, and the meters that a report may name with them. Those have to include each one
+// that's idle or between zones.
 pub type BalancedDay {
   pub readonly date: time.Date,
   pub readonly areas: List<Area>,
+  pub readonly meters: List<MeterDay>,
   positions: Map<Id, Size>,
 }
   claim every zone, position in @positions {
@@ -16,11 +20,15 @@ pub type BalancedDay {
     every zone in area.zones { @positions.get(zone) == some(position) }
   }
 
-pub fn BalancedDay.new(date: time.Date, take balanced: List<Area>) -> BalancedDay {
+pub fn BalancedDay.new(
+  date: time.Date,
+  take balanced: List<Area>,
+  take meters: List<MeterDay>,
+) -> BalancedDay {
   proved require every zone: Id { balanced.count(area => area.zones.has(zone)) <= 1 }
 
   positions = areas.positions_by_zone(balanced)
-  BalancedDay { date, areas: balanced, positions }
+  BalancedDay { date, areas: balanced, meters, positions }
 }
 
 pub fn BalancedDay.area_of(self, zone: Id) -> read Area? { @areas[try @positions.get(zone)] }

@@ -23,7 +23,7 @@ fn area_of(word: Str) -> Area {
 fn history_of(days: [Str]) -> List<BalancedDay> {
   List.filled_by(days.size, age => {
     balanced = days[age].words().map(word => area_of(word))
-    BalancedDay(calendar.plus_days(date("2027-02-28"), -age), balanced)
+    BalancedDay(calendar.plus_days(date("2027-02-28"), -age), balanced, meters: [])
   })
 }
 

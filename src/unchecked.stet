@@ -26,11 +26,11 @@ spec fn is_unchecked(meter: MeterDay, zones: [Id], balanced: [Area]) -> Bool {
       or (liters > 0 and may_turn_up(meter.to, meter.from, zones, balanced)))
 }
 
-pub fn meter_ids(meters: [MeterDay], zones: [Id], day: BalancedDay) -> List<Id> {
+pub fn meter_ids(zones: [Id], day: BalancedDay) -> List<Id> {
   claim result
-    == meters.filter(meter => is_unchecked(meter, zones, day.areas)).map(meter => meter.id)
+    == day.meters.filter(meter => is_unchecked(meter, zones, day.areas)).map(meter => meter.id)
 
-  meters.filter(meter => could_explain_loss(meter, zones, day)).map(meter => copy meter.id)
+  day.meters.filter(meter => could_explain_loss(meter, zones, day)).map(meter => copy meter.id)
 }
 
 fn could_explain_loss(meter: MeterDay, zones: [Id], day: BalancedDay) -> Bool {

@@ -29,19 +29,20 @@ fn loss_report(state: State, date: time.Date, day_count: DayCount) -> LossReport
     fail refusals.invalid("days", "must be at least the {min_days} that a loss takes to persist")
   }
 
-  var history = List<BalancedDay>(), nameable = Map<time.Date, List<MeterDay>>()
+  var history = List<BalancedDay>()
   for age in 0..day_count {
     day = calendar.plus_days(date, -age)
     measured = gather.survey_on(state, day) else break
-    history.push(BalancedDay(day, areas.balance(measured)))
 
     // A loss can name no other meter, and a year of them all would take much memory.
-    nameable[day] = measured.meters.filter(meter => {
+    nameable = measured.meters.filter(meter => {
       meter.flow is :known(0) or (meter.from, meter.to) is (:zone(_), :zone(_))
     })
+
+    history.push(BalancedDay(day, areas.balance(measured), nameable))
   }
 
-  views = losses.find(history, min_days).map(loss => loss_view(loss, history, nameable))
+  views = losses.find(history, min_days).map(loss => loss_view(loss, history))
 
   LossReport {
     date,
@@ -64,30 +65,27 @@ fn unjudged_zones(balanced: [Area]) -> List<Id> {
     .flat_map(area => area.zones)
 }
 
-fn loss_view(
-  loss: PersistentLoss,
-  history: [BalancedDay],
-  nameable: Map<time.Date, List<MeterDay>>,
-) -> LossView {
+fn loss_view(loss: PersistentLoss, history: [BalancedDay]) -> LossView {
   // Its idle meters counted nothing, and could have let water out of these zones.
-  claim every id in result.idle_meters {
-    nameable.get(result.last_day) is some(meters) and any meter in meters {
-      meter.id == id
-        and meter.flow is :known(0)
-        and ledger.enters(meter.to, meter.from, result.zones)
+  claim any day in history {
+    day.date == result.last_day and every id in result.idle_meters {
+      any meter in day.meters {
+        meter.id == id
+          and meter.flow is :known(0)
+          and ledger.enters(meter.to, meter.from, result.zones)
+      }
     }
   }
 
   // It names just the meters that were unchecked on its last day.
-  claim nameable.get(result.last_day) is some(meters) and any day in history {
+  claim any day in history {
     day.date == result.last_day
-      and result.unchecked_meters == unchecked.meter_ids(meters, result.zones, day)
+      and result.unchecked_meters == unchecked.meter_ids(result.zones, day)
   }
 
   latest = loss.days.first() else panic("a persistent loss has a day")
   earliest = loss.days.last() else panic("a persistent loss has a day")
-  meters = nameable.get(latest.date) else panic("a loss is on a day that was surveyed")
-  balanced = history.first_where(day => day.date == latest.date)
+  last_day = history.first_where(day => day.date == latest.date)
     else panic("a loss is on a day that was balanced")
 
   LossView {
@@ -96,7 +94,7 @@ fn loss_view(
     first_day: earliest.date,
     last_day: latest.date,
     unexplained_liters: loss.liters(),
-    idle_meters: survey.idle_out_of(meters, loss.zones),
-    unchecked_meters: unchecked.meter_ids(meters, loss.zones, balanced),
+    idle_meters: survey.idle_out_of(last_day.meters, loss.zones),
+    unchecked_meters: unchecked.meter_ids(loss.zones, last_day),
   }
 }

@@ -48,7 +48,7 @@ fn period_report(state: State, from: time.Date, to: time.Date, percent: Percent)
         .push(districts.supply(measured, balanced, district))
     }
 
-    area_totals.add_day(edit rows, measured.meters, BalancedDay(day, balanced))
+    area_totals.add_day(edit rows, BalancedDay(day, balanced, measured.meters))
     day = calendar.plus_days(day, 1)
   }
 

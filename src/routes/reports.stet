@@ -18,7 +18,7 @@ import /src/losses { BalancedDay, PersistentLoss }
 import /src/network { District, Id, Liters, Percent }
 import /src/state { State, database }
 import /src/supply_hours
-import /src/survey { MeterDay, Survey }
+import /src/survey { Survey }
 import /src/unchecked
 import ./refusals
 import ../gather
