@@ -119,10 +119,13 @@ fn find_suspects(survey: Survey, balanced: [Area]) -> List<(Size, Failure)> {
   }
 
   positions = areas.positions_by_zone(balanced)
-  idly_fed = areas_with_idle_inlets(survey.meters, positions)
+  idly_fed = Set.of(survey.meters.filter_map(meter => {
+    if meter.flow is :known(0) { crossing_of(meter, positions)?.downstream } else { none }
+  }))
+
   prove every at, area in balanced {
     every meter in survey.meters {
-      (idle_inlet_of(meter, positions) == some(at))
+      (meter.flow is :known(0) and crossing_of(meter, positions)?.downstream == some(at))
         == (meter.flow is :known(0)
           and meter.joins_zones()
           and ledger.enters(meter.from, meter.to, area.zones))
@@ -131,6 +134,7 @@ fn find_suspects(survey: Survey, balanced: [Area]) -> List<(Size, Failure)> {
 
   prove every at, area in balanced { idly_fed.has(at) == has_idle_inlet(area, survey.meters) }
 
+  rule = survey.network.loss_rule
   var suspects = List<(Size, Failure)>()
   for position, meter in survey.meters {
     invariant if suspects.is_empty() {
@@ -142,19 +146,8 @@ fn find_suspects(survey: Survey, balanced: [Area]) -> List<(Size, Failure)> {
         and has_grounds(survey.meters[suspect.0], suspect.1, survey.meters, balanced)
     }
 
-    (:known(liters), :zone(from), :zone(to)) = (meter.flow, meter.from, meter.to) else continue
-    upstream = positions.get(from) else panic("every zone is in an area")
-    downstream = positions.get(to) else panic("every zone is in an area")
-    if upstream == downstream { continue }
-
-    // If a meter into the area before it is stuck too, water can pass through there unseen.
-    if liters == 0
-        and surplus_came_another_way(balanced[upstream], balanced[downstream])
-        and not idly_fed.has(upstream) {
-      continue
-    }
-
-    if doubt(liters, balanced[upstream], balanced[downstream], survey.network.loss_rule)
+    Crossing { liters, upstream, downstream } = crossing_of(meter, positions) else continue
+    if doubt(liters, balanced[upstream], balanced[downstream], idly_fed.has(upstream), rule)
         is some(why) {
       suspects.push((position, why))
     }
@@ -163,30 +156,33 @@ fn find_suspects(survey: Survey, balanced: [Area]) -> List<(Size, Failure)> {
   suspects
 }
 
-// Returns the position of each area that has a meter into it, from another, that counted nothing.
-fn areas_with_idle_inlets(meters: [MeterDay], positions: Map<Id, Size>) -> Set<Size> {
-  claim every area: Size {
-    result.has(area) == meters.any(meter => idle_inlet_of(meter, positions) == some(area))
+// What a working meter counted from one area into another, and the positions of those areas.
+data Crossing { liters: Int, upstream: Size, downstream: Size }
+
+fn crossing_of(meter: MeterDay, positions: Map<Id, Size>) -> Crossing? {
+  (:known(liters), :zone(from), :zone(to)) = (meter.flow, meter.from, meter.to) else return none
+  upstream = positions.get(from) else panic("every zone is in an area")
+  downstream = positions.get(to) else panic("every zone is in an area")
+  if upstream == downstream { none } else { Crossing { liters, upstream, downstream } }
+}
+
+// Returns why a meter between two areas is failed, or none if it's believed. An area is idly fed if
+// a meter into it, from another area, counted nothing.
+fn doubt(
+  liters: Int,
+  upstream: Area,
+  downstream: Area,
+  is_upstream_idly_fed: Bool,
+  rule: LossRule,
+) -> Failure? {
+  // A stuck meter reads as a closed valve does. But water that passed it uncounted would be missing
+  // from the area before it, unless a meter into that area is stuck too.
+  if liters == 0 and downstream.verdict is :surplus {
+    is_closed_valve = upstream.verdict is :balanced
+      and 2 * upstream.balance.unexplained() < -downstream.balance.unexplained()
+      and not is_upstream_idly_fed
+    return if is_closed_valve { none } else { :possibly_stuck }
   }
-
-  Set.of(meters.filter_map(meter => idle_inlet_of(meter, positions)))
-}
-
-fn idle_inlet_of(meter: MeterDay, positions: Map<Id, Size>) -> Size? {
-  (:known(0), :zone(from), :zone(to)) = (meter.flow, meter.from, meter.to) else return none
-  if positions.get(from) == positions.get(to) { none } else { positions.get(to) }
-}
-
-// Water that passed an idle meter uncounted would be missing from the area before it.
-fn surplus_came_another_way(upstream: Area, downstream: Area) -> Bool {
-  upstream.verdict is :balanced
-    and downstream.verdict is :surplus
-    and 2 * upstream.balance.unexplained() < -downstream.balance.unexplained()
-}
-
-fn doubt(liters: Int, upstream: Area, downstream: Area, rule: LossRule) -> Failure? {
-  // A stuck meter reads as a closed valve does. Only the balances around it can tell them apart.
-  if liters == 0 and downstream.verdict is :surplus { return :possibly_stuck }
 
   // Water that left uncounted can't explain a surplus, and merging would hide that surplus.
   if liters == 0 and downstream.verdict is :unknown and upstream.verdict is not :surplus {
