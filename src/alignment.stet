@@ -15,9 +15,9 @@ pub type Failure =
   | possibly_stuck
   | contradicted
 
-// The most by which a coarse dial's total may lag behind what has flowed. If this changes, the
-// saved leaps have to be remade.
-const max_dial_step = 1_000
+// A coarse dial counts in whole units, so its total may lag behind what has flowed by up to this
+// many liters. If this changes, the saved leaps have to be remade.
+const max_dial_unit = 1_000
 
 // A tank's contents as the day starts and ends.
 pub data Storage { opening: Liters, closing: Liters }
@@ -82,7 +82,7 @@ pub fn metered_liters(
   meter: Meter,
   readings: [Reading],
   day: time.Date,
-  own_leap: Step? = none,
+  own_leap: Rise? = none,
 ) -> Liters {
   // No flow is made up for a meter that was silent around either midnight.
   claim if succeeds {
@@ -99,12 +99,12 @@ pub fn metered_liters(
   (first, after_start) = bracket(readings, start, meter.max_gap_minutes)
   (before_end, last) = bracket(readings, end, meter.max_gap_minutes)
 
-  allowance = if meter.is_coarse() { max_dial_step } else { 0 }
+  allowance = if meter.is_coarse() { max_dial_unit } else { 0 }
 
-  // Either reading of an impossible step may be the wrong one. So this also tests the step into the
-  // first reading that's used, and the step out of the last.
+  // Either reading of an impossible rise may be the wrong one. So this also tests the rise into the
+  // first reading that's used, and the rise out of the last.
   for next in max(first, 1)..min(last + 2, readings.size) {
-    rise = step_into(readings, next)
+    rise = rise_into(readings, next)
     if rise.liters < 0 { fail Failure.ran_backward }
 
     is_own = start <= readings[next - 1].at and readings[next].at < end
@@ -114,15 +114,15 @@ pub fn metered_liters(
   opening = value_at(start, readings[first], readings[after_start])
   liters = value_at(end, readings[before_end], readings[last]) - opening
   if meter.is_coarse() {
-    check_speed(meter, Step { liters, micros: 24h.micros() }.less(allowance))
+    check_speed(meter, Rise { liters, micros: 24h.micros() }.less(allowance))
   }
 
   liters
 }
 
-fn check_speed(meter: Meter, step: Step) {
+fn check_speed(meter: Meter, rise: Rise) {
   limit = meter.max_liters_per_hour else return
-  if is_steeper(step, Step { liters: limit, micros: 1h.micros() }) { fail Failure.too_fast }
+  if is_steeper(rise, Rise { liters: limit, micros: 1h.micros() }) { fail Failure.too_fast }
 }
 
 // Returns at most eight of a day's readings, which align just as all of them do, whatever the
@@ -138,39 +138,40 @@ pub fn outline(readings: [Reading]) -> List<Reading> {
       break
     }
 
-    if is_steeper(step_into(readings, next), step_into(readings, steepest)) { steepest = next }
+    if is_steeper(rise_into(readings, next), rise_into(readings, steepest)) { steepest = next }
   }
 
   ends = [1, steepest, fall, readings.size - 1]
   Set.of(ends.flat_map(end => [end - 1, end])).keys().sorted().map(at => readings[at])
 }
 
-// A leap is a rise with a dial's step taken off. Returns the steepest before the day's first fall,
+// A leap is a rise with a dial's unit taken off. Returns the steepest before the day's first fall,
 // which is over a limit just when any of them is. It needn't be the outline's steepest rise.
-pub fn steepest_leap(readings: [Reading]) -> Step {
-  var steepest = Step { liters: 0, micros: 1 }
+pub fn steepest_leap(readings: [Reading]) -> Rise {
+  var steepest = Rise { liters: 0, micros: 1 }
   for next in 1..readings.size {
-    rise = step_into(readings, next)
+    rise = rise_into(readings, next)
     if rise.liters < 0 { break }
 
-    leap = rise.less(max_dial_step)
+    leap = rise.less(max_dial_unit)
     if is_steeper(leap, steepest) { steepest = leap }
   }
 
   steepest
 }
 
-pub data Step { liters: Int, micros: Int }
+// How much a total went up, and in how long. The liters are negative if it fell.
+pub data Rise { liters: Int, micros: Int }
 
-fn Step.less(self, liters: Int) -> Step { Step { ..self, liters: @liters - liters } }
+fn Rise.less(self, liters: Int) -> Rise { Rise { ..self, liters: @liters - liters } }
 
-fn step_into(readings: [Reading], at: Int) -> Step {
+fn rise_into(readings: [Reading], at: Int) -> Rise {
   (before, after) = (readings[at - 1], readings[at])
-  Step { liters: after.value - before.value, micros: (after.at - before.at).micros() }
+  Rise { liters: after.value - before.value, micros: (after.at - before.at).micros() }
 }
 
-fn is_steeper(step: Step, other: Step) -> Bool {
-  i128(step.liters) * other.micros > i128(other.liters) * step.micros
+fn is_steeper(rise: Rise, other: Rise) -> Bool {
+  i128(rise.liters) * other.micros > i128(other.liters) * rise.micros
 }
 
 pub fn storage(tank: Tank, levels: [Reading], day: time.Date) -> Storage {

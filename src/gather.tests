@@ -9,9 +9,9 @@ const day_count = 8
 
 // A gap of nine quarters is too long, and a rise of 9 in one quarter is too fast.
 type Quarters = Int where 1 <= it <= 9
-type Rise = Int where -1 <= it <= 9
-data Step { quarters: Quarters, rise: Rise }
-type Steps = List<Step> where 4 <= it.size <= 12
+type Increase = Int where -1 <= it <= 9
+data Interval { quarters: Quarters, rise: Increase }
+type Intervals = List<Interval> where 4 <= it.size <= 12
 
 type DayNumber = Int where 0 <= it < day_count
 type ExtraDays = Int where 0 <= it <= 2
@@ -20,11 +20,11 @@ type Reports = List<Report> where 1 <= it.size <= 2
 
 data Taken { quarter: Int, value: Int }
 
-fn take_readings(steps: [Step]) -> List<Taken> {
+fn take_readings(intervals: [Interval]) -> List<Taken> {
   var taken = List<Taken>(), quarter = -4, value = 12_000
-  for step in steps {
-    quarter += step.quarters
-    value += step.rise * 1_000
+  for interval in intervals {
+    quarter += interval.quarters
+    value += interval.rise * 1_000
     taken.push(Taken { quarter, value })
   }
 
@@ -74,10 +74,10 @@ fn measured_on(state: State, day: Int) -> (MeterDay, TankDay) {
 }
 
 test "a wrong reading from a day that's reported faulty changes no flow or storage" (
-  steps: Steps,
+  intervals: Intervals,
   drawn: Reports,
 ) {
-  (taken, reports) = (take_readings(steps), in_force(drawn))
+  (taken, reports) = (take_readings(intervals), in_force(drawn))
   sound = state_with_readings(taken, [])
   for day in 0..day_count {
     // A reading that's taken just as the day starts or ends is believed, and is left right.
@@ -105,10 +105,10 @@ fn starts_in_doubt(taken: [Taken], reports: [Report], day: Int) -> Bool {
 }
 
 test "a fault fails its own days and those that lean on its readings, and changes no others" (
-  steps: Steps,
+  intervals: Intervals,
   drawn: Reports,
 ) {
-  (taken, reports) = (take_readings(steps), in_force(drawn))
+  (taken, reports) = (take_readings(intervals), in_force(drawn))
   (unreported, reported) = (state_with_readings(taken, []), state_with_readings(taken, reports))
   for day in 0..day_count {
     leans = starts_in_doubt(taken, reports, day) or starts_in_doubt(taken, reports, day + 1)
@@ -148,14 +148,14 @@ test "a sensor that fails by its own readings keeps that reason next to a fault"
   expect failures([(7, 0), (9, 0), (12, 60_000)], faulty_day: 1) == (:too_fast, :out_of_range)
 }
 
-// The next test has silences of up to five days, and a total that falls in one step of four.
+// The next test has silences of up to five days, and a total that falls after one reading in four.
 type Silence = Int where 1 <= it <= 20
 type Change = Int where -1 <= it <= 2
-type Leaps = List<(Silence?, Change)> where 4 <= it.size <= 12
+type Changes = List<(Silence?, Change)> where 4 <= it.size <= 12
 
-test "a day is measured as if all of a meter's readings were at hand" (leaps: Leaps) {
+test "a day is measured as if all of a meter's readings were at hand" (changes: Changes) {
   var taken = List<Taken>(), quarter = -8, value = 12_000
-  for (silence, change) in leaps {
+  for (silence, change) in changes {
     quarter += silence else 4
     value += change * 1_000
     taken.push(Taken { quarter, value })
@@ -169,7 +169,8 @@ test "a day is measured as if all of a meter's readings were at hand" (leaps: Le
   }
 }
 
-// About 16 readings a day. One step in 30 falls, and as many are near the limit of 1,400 an hour.
+// About 16 readings a day. One total in 30 falls, and as many rise at about the limit of 1,400 an
+// hour.
 test "a day with many readings is measured as if all were at hand" (seed: u64) {
   var rng = random.new(seed), pairs = List<(Int, Int)>(), minutes = -300, value = 1_000
   while minutes < day_count * 1_440 + 300 {
@@ -229,11 +230,11 @@ fn state_with_dial(readings: [Reading], limit: Liters) -> State {
 // Mostly a few minutes, so that a day has many readings and its steepest rise isn't its largest.
 fn draw_gap(edit rng: random.Rng) -> Int { [1, 1, 2, 7, 30, 120][rng.below(6)] }
 
-type DialStep = Int where 1 <= it <= 1_000
+type DialUnit = Int where 1 <= it <= 1_000
 
 test "a sound dial is never too fast while its flow is within its limit" (
   seed: u64,
-  step: DialStep,
+  unit: DialUnit,
   limit: u16,
   is_ever_slower: Bool,
 ) {
@@ -244,7 +245,7 @@ test "a sound dial is never too fast while its flow is within its limit" (
     minutes += gap
     flowed += gap
       * if is_ever_slower and rng.below(4) == 0 { rng.below(Int(limit) + 1) } else { Int(limit) }
-    pairs.push((minutes, flowed / 60 / step * step))
+    pairs.push((minutes, flowed / 60 / unit * unit))
   }
 
   state = state_with_dial(readings_of(pairs), limit)
@@ -272,7 +273,7 @@ fn plain_dial_day(pairs: [(Int, Int)], day: Int) -> Measured<Liters> {
   if liters > 24 * 1_400 + 1_000 { :failed(:too_fast) } else { :known(liters) }
 }
 
-// The dial steps in bursts, and about as often in a day as its limit allows. One rise in 50 is
+// The dial rises in bursts, and about as often in a day as its limit allows. One rise in 50 is
 // within a liter or two of being too fast, and one in 200 falls.
 test "a coarse dial is judged by each of its rises, and by its whole day" (seed: u64) {
   var rng = random.new(seed), pairs = List<(Int, Int)>(), minutes = -600, value = 1_000

@@ -37,7 +37,7 @@ fn add_routes(edit router: http.Router<Text>) {
   reports.add_routes(edit router)
   faults.add_routes(edit router)
   router.health("/healthz", () => true)
-  router.background(state.add_missing_outlines)
+  router.background(state.add_missing_outlines_and_leaps)
 }
 
 fn main() {

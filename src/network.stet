@@ -48,7 +48,8 @@ pub data Meter {
   max_pause_minutes: PauseMinutes = 0,
 }
 
-// Whether its total rises in steps, so that one rise can hold water that flowed well before it.
+// Whether its total rises by whole units, so that one rise can hold water that flowed well before
+// it.
 pub fn Meter.is_coarse(self) -> Bool { @max_pause_minutes > 0 }
 
 // How much a tank holds at one level.

@@ -4,7 +4,7 @@ import time
 import server/rules
 import server/saved_state { Tx }
 import server/store
-import ./alignment { Step }
+import ./alignment { Rise }
 import ./calendar
 import ./delivery { Delivery, Trip }
 import ./network { Id, Network, Place, SensorKind }
@@ -73,7 +73,7 @@ pub type State {
 
   // What a coarse dial needs beside its outline. Every row has one, since a later network may say
   // that its meter was coarse.
-  leaps: store.Table<(Text, Id, time.Date), Step, store.OnDisk> = store.Table(),
+  leaps: store.Table<(Text, Id, time.Date), Rise, store.OnDisk> = store.Table(),
 
   // By the sensor's id and the fault's first day.
   pub faults: store.Table<(Id, time.Date), Fault> = store.Table(),
@@ -123,13 +123,13 @@ pub fn State.series(self, kind: SensorKind, id: Id, day: time.Date) -> Series {
   @readings.get((kind.name, id, day)) else Series()
 }
 
-// A day that an earlier build saved has no outline until `add_missing_outlines` reaches it.
+// A day that an earlier build saved has no outline until the background task below reaches it.
 pub fn State.outline(self, kind: SensorKind, id: Id, day: time.Date) -> List<Reading> {
   @outlines.get((kind.name, id, day)) else alignment.outline(@series(kind, id, day).readings)
 }
 
 // The same goes for its leap.
-pub fn State.steepest_leap(self, meter: Id, day: time.Date) -> Step {
+pub fn State.steepest_leap(self, meter: Id, day: time.Date) -> Rise {
   @leaps.get((SensorKind.meter.name, meter, day))
     else alignment.steepest_leap(@series(:meter, meter, day).readings)
 }
@@ -154,31 +154,31 @@ pub fn State.reading_after(self, kind: SensorKind, id: Id, day: time.Date) -> Re
 }
 
 pub fn State.put_series(edit self, kind: SensorKind, id: Id, day: time.Date, take series: Series) {
-  @put_outline((kind.name, id, day), series)
+  @put_outline_and_leap((kind.name, id, day), series)
   @readings.put((kind.name, id, day), series)
 }
 
-fn State.put_outline(edit self, key: (Text, Id, time.Date), series: Series) {
+fn State.put_outline_and_leap(edit self, key: (Text, Id, time.Date), series: Series) {
   @outlines.put(key, alignment.outline(series.readings))
   @leaps.put(key, alignment.steepest_leap(series.readings))
 }
 
-// Outlines the days that an earlier build saved, a few in each change.
-pub fn add_missing_outlines() {
+// Gives an outline and a leap to the days that an earlier build saved, a few in each change.
+pub fn add_missing_outlines_and_leaps() {
   parts = store.read_state(database.state(), state => {
-    outlined = min(state.outlines.size(), state.leaps.size())
-    if outlined < state.readings.size() { state.readings.split(:all, 100) } else { [] }
+    done = min(state.outlines.size(), state.leaps.size())
+    if done < state.readings.size() { state.readings.split(:all, 100) } else { [] }
   })
 
   for days in parts {
-    database.change(rules.no_caller(), (state, _) => state.save_outlines(days))
+    database.change(rules.no_caller(), (state, _) => state.save_outlines_and_leaps(days))
   }
 }
 
-fn State.save_outlines(edit self, days: store.Range<(Text, Id, time.Date)>) {
+fn State.save_outlines_and_leaps(edit self, days: store.Range<(Text, Id, time.Date)>) {
   for key in @readings.keys_in(days) {
     series = @readings.get(key) else panic("a key that was just listed has a row")
-    @put_outline(key, series)
+    @put_outline_and_leap(key, series)
   }
 }
 

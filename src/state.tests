@@ -57,7 +57,7 @@ test "a day that was saved with no outline gives the same one, and can be given 
   state.outlines.remove(("meter", "bore", date("2027-02-10")))
   expect saved.size == 4 and state.outline(:meter, "bore", date("2027-02-10")) == saved
 
-  state.save_outlines(:all)
+  state.save_outlines_and_leaps(:all)
   expect state.outlines.all().values() == [saved]
 }
 
@@ -84,13 +84,13 @@ test "a day's leap changes with its readings" {
 
 test "a day that was saved with an outline but no leap gives the same one, and can be given it" {
   var state = with_leap()
-  leap = Step { liters: 500, micros: 10m.micros() }
+  leap = Rise { liters: 500, micros: 10m.micros() }
   expect state.leaps.all().values() == [leap]
 
   state.leaps.remove(("meter", "bore", date("2027-02-10")))
   expect state.steepest_leap("bore", date("2027-02-10")) == leap
 
-  state.save_outlines(:all)
+  state.save_outlines_and_leaps(:all)
   expect state.leaps.all().values() == [leap]
 }
 

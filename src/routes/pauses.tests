@@ -1,4 +1,4 @@
-// Hours of supply through meters whose totals stand still between their steps.
+// Hours of supply through meters whose totals stand still between their rises.
 import json
 import random { Rng }
 import server/scenarios
@@ -45,10 +45,10 @@ test "each day gets its part of a pause across midnight, unless the other is rep
 }
 
 test "a pause that only begins or ends at midnight counts next to a faulty day" {
-  steps_at = each(0, 1)
+  rises_at = each(0, 1)
   since_march(camp_with_pause(19), () => {
     post_steady(3, [("bore", 60_000), ("trunk", 60_000)])
-    post_dial("taps", 3, minute => (minute + 20 - steps_at) / 20 * 1_000)
+    post_dial("taps", 3, minute => (minute + 20 - rises_at) / 20 * 1_000)
     for day in [march(1), march(3)] { report_fault("taps", day, day) }
     expect hours_on(2) == "24.00"
   })
