@@ -76,13 +76,13 @@ pub fn interpolated_from(
 }
 
 // A running total loses nothing in a gap, so only the readings around each midnight are needed.
-// The rises that an outline leaves out add up, and could pass a coarse dial's allowance. So with a
-// coarse dial's outline, pass the day's steepest leap, which stands for every rise within the day.
+// The day's own readings may be just its outline. `own_leap` gives the steepest leap among all of
+// them, and is called only if that's needed.
 pub fn metered_liters(
   meter: Meter,
   readings: [Reading],
   day: time.Date,
-  own_leap: Rise? = none,
+  own_leap: fn() -> Rise,
 ) -> Liters {
   // No flow is made up for a meter that was silent around either midnight.
   claim if succeeds {
@@ -99,25 +99,43 @@ pub fn metered_liters(
   (first, after_start) = bracket(readings, start, meter.max_gap_minutes)
   (before_end, last) = bracket(readings, end, meter.max_gap_minutes)
 
-  allowance = if meter.is_coarse() { max_dial_unit } else { 0 }
-
   // Either reading of an impossible rise may be the wrong one. So this also tests the rise into the
   // first reading that's used, and the rise out of the last.
-  for next in max(first, 1)..min(last + 2, readings.size) {
-    rise = rise_into(readings, next)
-    if rise.liters < 0 { fail Failure.ran_backward }
-
-    is_own = start <= readings[next - 1].at and readings[next].at < end
-    check_speed(meter, if is_own and own_leap is some(leap) { leap } else { rise.less(allowance) })
-  }
-
+  tested = readings[max(first - 1, 0)..min(last + 2, readings.size)]
   opening = value_at(start, readings[first], readings[after_start])
   liters = value_at(end, readings[before_end], readings[last]) - opening
-  if meter.is_coarse() {
-    check_speed(meter, Rise { liters, micros: 24h.micros() }.less(allowance))
+  if meter.is_coarse() and meter.max_liters_per_hour is not none {
+    check_coarse_dial(meter, tested, day, own_leap())
+    check_speed(meter, Rise { liters, micros: 24h.micros() }.leap())
+  } else {
+    check_each_rise(tested, rise => check_speed(meter, rise))
   }
 
   liters
+}
+
+// Fails at the first fall, unless `check` fails for an earlier rise.
+fn check_each_rise(readings: [Reading], check: fn(Rise) fails Failure) {
+  for next in 1..readings.size {
+    rise = rise_into(readings, next)
+    if rise.liters < 0 { fail Failure.ran_backward }
+
+    check(rise)
+  }
+}
+
+// A coarse dial is judged by its leaps. One rise in an outline may be the sum of many, each with an
+// allowance of its own. So the day's own readings are only searched for a fall, and its steepest
+// leap is tested in their place. The order matters, since the earliest failure is the one reported.
+fn check_coarse_dial(meter: Meter, readings: [Reading], day: time.Date, own_leap: Rise) {
+  (start, end) = (calendar.start_of(day), calendar.end_of(day))
+  first_own = readings.partition_point(reading => reading.at < start)
+  first_later = readings.partition_point(reading => reading.at < end)
+
+  check_each_rise(readings[..first_own + 1], rise => check_speed(meter, rise.leap()))
+  check_speed(meter, own_leap)
+  check_each_rise(readings[first_own..first_later], _ => {})
+  check_each_rise(readings[first_later - 1..], rise => check_speed(meter, rise.leap()))
 }
 
 fn check_speed(meter: Meter, rise: Rise) {
@@ -145,16 +163,15 @@ pub fn outline(readings: [Reading]) -> List<Reading> {
   Set.of(ends.flat_map(end => [end - 1, end])).keys().sorted().map(at => readings[at])
 }
 
-// A leap is a rise with a dial's unit taken off. Returns the steepest before the day's first fall,
-// which is over a limit just when any of them is. It needn't be the outline's steepest rise.
+// Returns the steepest leap before the day's first fall, which is over a limit just when any of
+// them is. It needn't be the outline's steepest rise.
 pub fn steepest_leap(readings: [Reading]) -> Rise {
   var steepest = Rise { liters: 0, micros: 1 }
   for next in 1..readings.size {
     rise = rise_into(readings, next)
     if rise.liters < 0 { break }
 
-    leap = rise.less(max_dial_unit)
-    if is_steeper(leap, steepest) { steepest = leap }
+    if is_steeper(rise.leap(), steepest) { steepest = rise.leap() }
   }
 
   steepest
@@ -163,7 +180,8 @@ pub fn steepest_leap(readings: [Reading]) -> Rise {
 // How much a total went up, and in how long. The liters are negative if it fell.
 pub data Rise { liters: Int, micros: Int }
 
-fn Rise.less(self, liters: Int) -> Rise { Rise { ..self, liters: @liters - liters } }
+// A leap is a rise with a dial's unit taken off, which leaves the least that can have flowed.
+fn Rise.leap(self) -> Rise { Rise { ..self, liters: @liters - max_dial_unit } }
 
 fn rise_into(readings: [Reading], at: Int) -> Rise {
   (before, after) = (readings[at - 1], readings[at])

@@ -1,11 +1,11 @@
-import ./fixtures { date, readings_of }
+import ./fixtures { date, no_leap, readings_of }
 
 fn tenth() -> time.Date { date("2027-02-10") }
 
 fn bore() -> Meter { Meter { id: "bore", from: "well", to: "station" } }
 
 fn liters(pairs: [(Int, Int)], meter: Meter = bore()) -> Int {
-  metered_liters(meter, readings_of(pairs), tenth())
+  metered_liters(meter, readings_of(pairs), tenth(), no_leap)
 }
 
 test "totals are interpolated at each midnight, and a gap in the daytime loses nothing" {
@@ -53,7 +53,7 @@ test "rounding loses no liter from one day to the next" (steps: List<(Gap, u32)>
   day_count = minutes / 1440 + 1
   pairs.push((day_count * 1440, total))
   daily = List.filled_by(day_count, offset => {
-    metered_liters(bore(), readings_of(pairs), calendar.plus_days(tenth(), offset))
+    metered_liters(bore(), readings_of(pairs), calendar.plus_days(tenth(), offset), no_leap)
   })
 
   expect daily.sum() == total

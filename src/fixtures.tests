@@ -1,7 +1,7 @@
 // Values that several test files use.
 import json
 import time
-import ./alignment { Storage }
+import ./alignment { Rise, Storage }
 import ./areas
 import ./calendar
 import ./network { District, Id, Liters, Meter, Network, SensorKind, Tank }
@@ -114,6 +114,9 @@ pub fn summary(survey: Survey) -> Text {
 pub fn readings_of(pairs: [(Int, Int)]) -> List<Reading> {
   pairs.map(((minutes, value)) => Reading { at: moment("2027-02-10T00:00") + 1m * minutes, value })
 }
+
+// For a meter that isn't a coarse dial. Looking up a leap for it would only slow the reports.
+pub fn no_leap() -> Rise { panic("only a coarse dial needs its leap") }
 
 pub fn put_readings(edit state: State, kind: SensorKind, id: Id, readings: [Reading]) {
   for reading in readings {

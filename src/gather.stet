@@ -21,9 +21,7 @@ pub fn survey_on(state: State, day: time.Date) -> Survey? {
 
 fn read_meter(state: State, meter: Meter, places: Map<Id, Place>, day: time.Date) -> MeterDay {
   flow = measure(state, :meter, meter.id, meter.max_gap_minutes, day, totals => {
-    needs_leap = meter.is_coarse() and meter.max_liters_per_hour is not none
-    own_leap = if needs_leap { some(state.steepest_leap(meter.id, day)) } else { none }
-    alignment.metered_liters(meter, totals, day, own_leap)
+    alignment.metered_liters(meter, totals, day, () => state.steepest_leap(meter.id, day))
   })
 
   MeterDay {

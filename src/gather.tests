@@ -1,7 +1,7 @@
 // These tests draw when a meter and a tank were read, and for which days they're reported faulty.
 // Time is in quarters of a day from the start of 2027-02-10, so many readings are at a midnight.
 import random
-import ./fixtures { date, line_camp, put_readings, readings_of }
+import ./fixtures { date, line_camp, no_leap, put_readings, readings_of }
 import ./network { Liters, Mark }
 import ./state { Fault }
 
@@ -202,7 +202,7 @@ fn stored(tank: Tank, readings: [Reading], day: Int) -> Measured<alignment.Stora
 }
 
 fn aligned(meter: Meter, readings: [Reading], day: Int) -> Measured<Liters> {
-  :known(alignment.metered_liters(meter, readings, day_numbered(day)) catch why {
+  :known(alignment.metered_liters(meter, readings, day_numbered(day), no_leap) catch why {
     return :failed(why)
   })
 }
