@@ -2,6 +2,7 @@
 import ./areas { Area, Verdict }
 import ./ledger { Balance, enters }
 import ./losses { BalancedDay }
+import ./miscounts
 import ./network { Id, LossRule, Percent }
 import ./survey { MeterDay }
 
@@ -92,22 +93,9 @@ spec fn to_spare(meter: MeterDay, area: Area, day: BalancedDay) -> Int {
 fn spare_beyond(meter: MeterDay, area: Area, day: BalancedDay) -> Int? {
   claim (result else 0) == to_spare(meter, area, day)
 
-  (:known(liters), :zone(from), :zone(to)) = (meter.flow, meter.from, meter.to) else return none
-  outside = match (area.zones.has(from), area.zones.has(to)) {
-    (true, false) => to
-
-    // A meter into the area makes a loss only by counting too much.
-    (false, true) if liters > 0 => from
-    else => return none
-  }
-
-  // An unknown area could have taken all that's missing.
-  beyond = day.area_of(outside) else panic("every zone is in an area")
-  if beyond.verdict is :unknown {
-    area.balance.unexplained()
-  } else {
-    -beyond.balance.unexplained()
-  }
+  ends = try miscounts.ends_of(meter, area.zones)
+  beyond = day.area_of(ends.outside) else panic("every zone is in an area")
+  miscounts.spare_liters(area, beyond)
 }
 
 // A doubtful row is missing too much water, but a wrong measurement could account for that.

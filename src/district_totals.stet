@@ -62,15 +62,10 @@ fn total(id: Id, days: [Supply]) -> DistrictTotal {
     days_met: days.count(day => day.standing() is :met),
     days_below: days.count(day => day.standing() is :below),
     days_unknown: days.count(day => day.standing() is :unknown),
-    shortfall_liters: days.sum(day => lacked(day)),
+    shortfall_liters: days.sum(day => day.needed_liters() else 0),  // An unknown day adds nothing.
     days_measured: measured.size,
     liters_per_person: liters_per_person(measured),
   }
-}
-
-// Water that came on a good day doesn't make up for a bad one.
-fn lacked(day: Supply) -> Int {
-  if day.standing() is :below { day.target_liters() - day.liters() } else { 0 }
 }
 
 fn liters_per_person(days: [Supply]) -> Tenths? {

@@ -2,6 +2,7 @@
 // readings are the same as for a real leak, so the loss stands, and the meter is named with it.
 import ./areas { Area }
 import ./losses { BalancedDay }
+import ./miscounts
 import ./network { Id, Place }
 import ./survey { MeterDay }
 
@@ -36,17 +37,9 @@ pub fn meter_ids(zones: [Id], day: BalancedDay) -> List<Id> {
 fn could_explain_loss(meter: MeterDay, zones: [Id], day: BalancedDay) -> Bool {
   claim result == is_unchecked(meter, zones, day.areas)
 
-  (:known(liters), :zone(from), :zone(to)) = (meter.flow, meter.from, meter.to) else return false
-  (inside, outside) = match (zones.has(from), zones.has(to)) {
-    (true, false) => (from, to)
-
-    // A meter into the zones makes a loss only by counting too much.
-    (false, true) if liters > 0 => (to, from)
-    else => return false
-  }
-
-  near = day.area_of(inside) else panic("every zone is in an area")
-  far = day.area_of(outside) else panic("every zone is in an area")
-  near.verdict is :loss
-    and (far.verdict is :unknown or -far.balance.unexplained() >= near.balance.unexplained())
+  ends = miscounts.ends_of(meter, zones) else return false
+  inside = day.area_of(ends.inside) else panic("every zone is in an area")
+  outside = day.area_of(ends.outside) else panic("every zone is in an area")
+  inside.verdict is :loss
+    and miscounts.spare_liters(inside, outside) >= inside.balance.unexplained()
 }
