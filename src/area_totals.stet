@@ -12,6 +12,8 @@ pub data AreaDay { balance: Balance, verdict: Verdict, idle_meters: List<Id>, sp
 // How much of an area's missing water may have turned up beyond one meter, if that one miscounts.
 pub data Spare { meter: Id, liters: Int }
 
+// A dry day is judged here, since its liters add to a row like any others. /losses lists its zones
+// as unjudged, since it can't show that a leak has ended.
 fn AreaDay.is_judged(self) -> Bool { @verdict is :balanced | :loss }
 
 // The days on which each set of zones was one area, by those zones in sorted order.
@@ -145,29 +147,30 @@ fn total(zones: [Id], days: [AreaDay], percent: Percent, rule: LossRule) -> Area
     == result.outflow_liters + result.storage_change_liters + result.unexplained_liters
 
   // No figure takes anything from an unknown day.
-  spec sound = days.filter(day => day.verdict is :balanced | :loss)
-  claim result.days_balanced + result.days_loss == sound.size
-  claim result.inflow_liters == sound.sum(day => day.balance.inflow)
-  claim result.outflow_liters == sound.sum(day => day.balance.outflow)
-  claim result.storage_change_liters == sound.sum(day => day.balance.storage_change)
+  spec judged_days = days.filter(day => day.verdict is :balanced | :loss)
+  claim result.days_balanced + result.days_loss == judged_days.size
+  claim result.inflow_liters == judged_days.sum(day => day.balance.inflow)
+  claim result.outflow_liters == judged_days.sum(day => day.balance.outflow)
+  claim result.storage_change_liters == judged_days.sum(day => day.balance.storage_change)
   claim result.surplus_liters == days
     .filter(day => day.verdict is :surplus)
     .sum(day => day.balance.outflow + day.balance.storage_change - day.balance.inflow)
 
-  spec water = sound.sum(day => day.balance.inflow - min(day.balance.storage_change, 0))
-  claim result.allowed_liters == max((water * percent).floor_div(100), rule.liters * sound.size)
+  spec water = judged_days.sum(day => day.balance.inflow - min(day.balance.storage_change, 0))
+  claim result.allowed_liters
+    == max((water * percent).floor_div(100), rule.liters * judged_days.size)
 
   // Only a row that's missing more than its allowance, over enough days, has suspects.
   claim every meter: Id {
     result.suspect_meters.has(meter)
-      == (sound.size >= rule.days
+      == (judged_days.size >= rule.days
         and result.unexplained_liters > result.allowed_liters
-        and result.unexplained_liters - sound.sum(day => spare_of(day.spares, meter))
+        and result.unexplained_liters - judged_days.sum(day => spare_of(day.spares, meter))
           <= result.allowed_liters)
   }
 
-  claim (result.verdict is :unknown) == (sound.size < rule.days)
-  claim if sound.size >= rule.days {
+  claim (result.verdict is :unknown) == (judged_days.size < rule.days)
+  claim if judged_days.size >= rule.days {
     (lost, limit) = (result.unexplained_liters, result.allowed_liters)
     (result.verdict is :balanced) == (-limit <= lost <= limit)
       and (result.verdict is :surplus) == (lost < -limit)

@@ -105,22 +105,6 @@ pub fn balance(survey: Survey) -> List<Area> {
     }
   }
 
-  // An area isn't judged if a failed meter joins it to anything but a zone, or its tank has failed.
-  claim every area in result {
-    every meter in survey.meters {
-      if meter.flow is :failed(_)
-          and (meter.from.is_among(area.zones) or meter.to.is_among(area.zones)) {
-        area.verdict is :unknown or (meter.from is :zone(_) and meter.to is :zone(_))
-      }
-    }
-  }
-
-  claim every area in result {
-    every tank in survey.tanks {
-      if tank.storage is :failed(_) and area.zones.has(tank.zone) { area.verdict is :unknown }
-    }
-  }
-
   merged = merge_across_failures(survey)
   balances = ledger.balances(merged, survey.transfers(), survey.stocks())
   unmeasured = unmeasured_areas(survey, merged)

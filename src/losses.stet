@@ -1,4 +1,5 @@
-// Finds the areas whose loss persists, though zones may be merged differently from day to day.
+// Finds the areas whose loss persists, though zones may be merged differently from day to day. Only
+// a sound day, on which an area was balanced and not dry, can end a run of losses.
 import time
 import ./areas { Area }
 import ./network { Id }

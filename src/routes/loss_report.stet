@@ -51,7 +51,8 @@ fn loss_report(state: State, date: time.Date, day_count: DayCount) -> LossReport
   }
 }
 
-// Without these, a camp whose meters had all failed would seem to have no losses.
+// Without these, a camp whose meters had all failed would seem to have no losses. A dry day
+// can't show a leak, so it's among them, though /period counts it as judged.
 fn unjudged_zones(balanced: [Area]) -> List<Id> {
   // A zone passes for checked just when its area lost water, or was balanced and not dry.
   claim every zone: Id {
