@@ -1,7 +1,7 @@
 // Balances a day's zones, merging those that no working meter tells apart.
 import ./grouping { Grouping, Link }
 import ./ledger { Balance }
-import ./network { Id, LossRule, Place }
+import ./network { Id, LossRule }
 import ./survey { MeterDay, Survey }
 
 // A surplus is more water out than in, so some measurement is wrong. An area is unknown if one of

@@ -5,7 +5,7 @@ import json
 import server/scenarios { power_loss, start }
 import ./districts { Tenths }
 import ./fixtures { march }
-import ./made_up_camp { Camp, Pipe, Sensor, Zone, day_count, zone_ids }
+import ./made_up_camp { Camp, Pipe, Sensor, day_count, zone_ids }
 import ./plain_losses { plain_runs }
 import ./scenes { engineer, since_march }
 

@@ -4,7 +4,7 @@ import /src/fixtures {
   forked_camp, line_camp, march, one_zone_camp, put_readings, readings_of, tower_in,
 }
 import /src/made_up_taps { Taps, ZoneNumber, state_with_taps }
-import /src/network { LossRule, Meter, Network, SensorKind }
+import /src/network { LossRule, Meter, SensorKind }
 import /src/scenes {
   area_summary, engineer, month_rows, post_days, post_march, post_steady, report_fault, since_march,
   with_small_camp,
