@@ -59,6 +59,9 @@ fn area_day(area: Area, day: BalancedDay) -> AreaDay {
     }
   } by {
     sum_of_one(day.meters, wrong, meter => to_spare(meter, area, day))
+    prove if day.areas.has(area) and is_only_fault(wrong, flowed, day) {
+      area.verdict is :unknown or missing(area.balance) <= to_spare(wrong, area, day)
+    }
   }
 
   var spares = List<Spare>()
